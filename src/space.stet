@@ -1,0 +1,82 @@
+// The options of the program under test, and the launches and pairs that they make. Options and
+// values go by their positions in the plan, and only get their names back when they're shown.
+import shlex
+
+pub data Option { name: Text, values: List<Text> }
+
+// One value of one option.
+pub data Choice { option: Size, value: Size }
+
+// Values of two different options. They're kept in order, so that a pair has only one spelling.
+pub data Pair { first: Choice, second: Choice } where first.option < second.option
+
+// A value for each option.
+pub data Launch { values: List<Size> }
+
+pub data Space { options: List<Option>, forbidden: Set<Pair> }
+
+pub fn Pair.of(one: Choice, other: Choice) -> Pair {
+  require one.option != other.option
+
+  if one.option < other.option { return Pair { first: one, second: other } }
+  Pair { first: other, second: one }
+}
+
+pub fn Pair.choices(self) -> List<Choice> { [@first, @second] }
+
+pub fn Launch.has(self, choice: Choice) -> Bool {
+  choice.option < @values.size and @values[choice.option] == choice.value
+}
+
+pub fn Launch.holds(self, pair: Pair) -> Bool { @has(pair.first) and @has(pair.second) }
+
+pub fn Launch.choices(self) -> List<Choice> {
+  List.filled_by(@values.size, option => Choice { option, value: @values[option] })
+}
+
+pub fn Launch.pairs(self) -> List<Pair> {
+  choices = @choices()
+  var pairs = List<Pair>()
+  for at, first in choices {
+    for second in choices[at + 1..] { pairs.push(Pair { first, second }) }
+  }
+
+  pairs
+}
+
+pub fn Space.choices_of(self, option: Size) -> List<Choice> {
+  List.filled_by(@options[option].values.size, value => Choice { option, value })
+}
+
+pub fn Space.has(self, choice: Choice) -> Bool {
+  choice.option < @options.size and choice.value < @options[choice.option].values.size
+}
+
+pub fn Space.allows(self, launch: Launch) -> Bool {
+  launch.values.size == @options.size
+    and launch.choices().all(choice => @has(choice))
+    and not @forbidden.any(pair => launch.holds(pair))
+}
+
+pub fn Space.allowed_pairs(self) -> Set<Pair> {
+  var pairs = Set<Pair>()
+  for one in 0..@options.size {
+    for other in one + 1..@options.size {
+      for first in @choices_of(one) {
+        for second in @choices_of(other) { pairs.add(Pair { first, second }) }
+      }
+    }
+  }
+
+  pairs.difference(@forbidden)
+}
+
+// Spells the choices as a plan does, as in `language=ja save='in cloud'`.
+pub fn Space.describe(self, choices: [Choice]) -> Text {
+  choices
+    .map(choice => {
+      option = @options[choice.option]
+      "{option.name}={shlex.quote(option.values[choice.value])}"
+    })
+    .join(" ")
+}
