@@ -1,0 +1,46 @@
+// Builds a short series of launches that covers the allowed pairs. The same plan always gives the
+// same series.
+import random { Rng }
+import ./search
+import ./space { Launch, Pair, Space }
+
+// How many launches are drafted for each one that's kept. More would barely shorten the series.
+const drafts_per_launch = 20
+
+// An allowed pair is impossible if every launch that holds it also holds a forbidden one.
+pub data Cover { launches: List<Launch>, impossible: Set<Pair> }
+
+pub fn build(space: Space) -> Cover {
+  var cover = Cover { launches: [], impossible: Set() }
+  var uncovered = space.allowed_pairs(), rng = random.new(1)
+  while not uncovered.is_empty() {
+    wanted = uncovered.key_at(rng.below(uncovered.size))
+    if best_launch(space, wanted, uncovered, edit rng) is some(launch) {
+      uncovered.retain(pair => not launch.holds(pair))
+      cover.launches.push(launch)
+    } else {
+      cover.impossible.add(wanted)
+      uncovered.swap_remove(wanted)
+    }
+  }
+
+  cover
+}
+
+// Of several launches that hold `wanted`, returns the one that covers the most.
+fn best_launch(space: Space, wanted: Pair, uncovered: Set<Pair>, edit rng: Rng) -> Launch? {
+  var best: Launch? = none, most_covered = 0
+  for _ in 0..drafts_per_launch {
+    draft = try search.find_launch(space, wanted, edit rng, pair => {
+      :worth(if uncovered.has(pair) { 1 } else { 0 })
+    })
+
+    covered = draft.pairs().count(pair => uncovered.has(pair))
+    if covered > most_covered {
+      best = draft
+      most_covered = covered
+    }
+  }
+
+  best
+}
