@@ -1,0 +1,146 @@
+// Runs one launch in a fresh folder, and sees it to its end.
+import children { Children }
+import exec
+import file_details
+import io
+import shlex
+import system
+import tasks
+import ./outcome { Ending, Lookout, Outcome }
+import ./plan { Plan }
+import ./space { Launch }
+import ./template { Folders }
+
+// How long a launch has between SIGTERM and SIGKILL.
+const grace = 2s
+
+// The launch has no outcome, and says nothing about its pairs.
+pub type NoOutcome = cannot_start(Text) | interrupted
+
+// `plan_folder` is the absolute path of the folder that the plan is in.
+pub data Launcher { plan: Plan, plan_folder: Text }
+
+// Makes `folder`, which mustn't exist yet. It gets the command, the output, and a folder `home`,
+// which is empty when the program starts in it.
+pub fn Launcher.run(self, launch: Launch, folder: Path) -> Outcome {
+  home: Path = "{folder}/home"
+  file_details.make_folder(folder, 0o777, durable: false)
+  file_details.make_folder(home, 0o777, durable: false)
+
+  folders = Folders { plan: @plan_folder, launch: io.real_path(home) }
+  words = @command(launch, folders)
+  variables = @variables(launch, folders)
+  io.save("{folder}/command.sh", as_script(folders.launch, variables, words), durable: false)
+  log = io.create_new("{folder}/output.log", replacing: none)
+
+  var running = Children<()>.new(0)
+  started = exec.start(exec.any_program(words[0], words[1..]), start_options(home, variables))
+  @watch(edit running, started, log) catch e {
+    running.stop_all()
+    fail e
+  }
+}
+
+fn Launcher.command(self, launch: Launch, folders: Folders) -> List<Text> {
+  var words = @plan.command.map(word => word.fill(@plan.space, launch, folders))
+
+  // The program starts in its fresh folder, where a relative path would find nothing.
+  if words[0].has('/') and not words[0].starts_with("/") {
+    words[0] = "{folders.plan}/{words[0].trim_prefix("./")}"
+  }
+
+  words
+}
+
+fn Launcher.variables(self, launch: Launch, folders: Folders) -> Map<Text, Text> {
+  // Games keep settings and saves under these, which would carry over to the next launch.
+  home = folders.launch
+  var variables = Map<Text, Text>.of_pairs([
+    ("HOME", home),
+    ("XDG_CACHE_HOME", "{home}/.cache"),
+    ("XDG_CONFIG_HOME", "{home}/.config"),
+    ("XDG_DATA_HOME", "{home}/.local/share"),
+    ("XDG_STATE_HOME", "{home}/.local/state"),
+    ("TERM", "dumb"),  // Color codes could break up the ready message.
+  ])
+
+  // Without this, X11 looks for the key to the display in the new HOME, and no window opens.
+  if Env.get("XAUTHORITY") is none and Env.get("HOME") is some(real_home) {
+    variables["XAUTHORITY"] = "{real_home}/.Xauthority"
+  }
+
+  for variable in @plan.variables {
+    variables[variable.name] = variable.value.fill(@plan.space, launch, folders)
+  }
+
+  variables
+}
+
+// A script with which someone can repeat the launch by hand.
+fn as_script(home: Str, variables: Map<Text, Text>, words: [Text]) -> Text {
+  var script = "cd {shlex.quote(home)} || exit\n"
+  for name, value in variables { script.add("export {name}={shlex.quote(value)}\n") }
+  script + "exec {words.map(word => shlex.quote(word)).join(" ")}\n"
+}
+
+fn start_options(home: Path, variables: Map<Text, Text>) -> exec.Start {
+  var modes = exec.TerminalModes {}
+  modes.set([:opost], false)  // This keeps carriage returns out of the log.
+  exec.Start {
+    // Writing to a pipe, C's printf would hold the ready message back until its buffer was full.
+    output: :terminal,
+    error: :terminal,
+    terminal_modes: modes,
+    rows: 24,
+    columns: 80,
+    folder: home,
+    env: variables.map((name, value) => exec.Variable { name: system.any_setting(name), value }),
+    // Everything that the program starts ends with it, even what has left its process group.
+    group: :tree(0s),
+  }
+}
+
+fn Launcher.watch(
+  self,
+  edit running: Children<()>,
+  take started: exec.StartResult,
+  log: io.File,
+) -> Outcome {
+  deadline = Clock.monotonic() + @plan.time_limit
+  _ = running.add((), started, @plan.time_limit, exec.StopOptions { grace })
+  var lookout = Lookout.new(@plan.ready_message), was_ready = false
+  while not tasks.is_canceled() {
+    match running.next() {
+      none => running.wait()
+      some(:output(_, piece) | :error(_, piece)) => {
+        // Output goes on arriving while a launch that's too late is being stopped.
+        if not was_ready and Clock.monotonic() < deadline and lookout.sees_message(piece) {
+          was_ready = true
+          running.set_time_limit((), @plan.watch_time)
+        }
+
+        log.add(piece)
+      }
+      some(:exited(_, result)) => return Outcome { was_ready, ending: ending_of(result) }
+      some(:writable(_)) => {}
+    }
+  }
+
+  fail NoOutcome.interrupted
+}
+
+fn ending_of(result: exec.RunResult) -> Ending {
+  match result.status {
+    :exited(code) => :exited(code)
+    :killed(signal) => :killed(signal)
+    // A program that crashed may still have been dumping its core when its time ran out.
+    :timed_out => match result.stop_result {
+      some(:killed(signal)) if outcome.is_crash(signal) => :killed(signal)
+      else => :stopped
+    }
+    :canceled => fail NoOutcome.interrupted
+    :not_runnable => fail NoOutcome.cannot_start("it isn't a binary, and has no #! line")
+    :failed(reason) => fail NoOutcome.cannot_start("{reason}")
+    :needs_terminal | :too_large => panic("a launch has its own terminal, and no limit on output")
+  }
+}

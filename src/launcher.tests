@@ -1,0 +1,69 @@
+// These use fake programs and simulated time. The scripts in test/ use real ones.
+import exec { FakeExec, FakeStreams, Script, ScriptStep, Scripts }
+import system { Disks, FakeDisk, FakeEnv }
+import ./examples { launch }
+import ./plan
+
+with Exec, Scripts = FakeExec.new(),
+  Net = FakeStreams.new(),
+  Fs, Disk, Disks, FileInfo, FileControl = FakeDisk.new(),
+  Env = FakeEnv { vars: Map.of_pairs([("HOME", "/home/ann")]), arguments: [] }
+
+fn launcher() -> Launcher {
+  text = """
+    run ./game "level \{a}"
+    env B=\{b}
+    ready "Main menu"
+    timeout 10s
+    watch 2s
+    option a 0 1
+    option b 0 1
+    """
+  Launcher { plan: plan.parse(text), plan_folder: "/games" }
+}
+
+fn outcome_of(script: Script) -> Text {
+  Exec.register("/games/game", script)
+  launcher().run(launch("10"), "first").describe()
+}
+
+const ready: ScriptStep = :stdout("Main menu\n")
+
+test "a launch passes if it's ready in time, and then exits with 0 or keeps running" {
+  steps: List<ScriptStep> = [:sleep(9s), :stdout("Main"), :sleep(10ms), :stdout(" menu")]
+  expect outcome_of(Script { steps: steps + [:sleep(each(0s, 1h))] }) == "passed"
+}
+
+test "a launch is watched after it's ready, even past the time limit" {
+  expect outcome_of(Script { steps: [:sleep(9s), ready, :sleep(1.5s)], code: 3 })
+    == "exited with 3 after it was ready"
+}
+
+test "a clean exit isn't enough" {
+  expect outcome_of(Script { steps: [:stdout("Main")] }) == "exited with 0 before it was ready"
+}
+
+test "a ready message that comes while the launch is being stopped is too late" {
+  start = Clock.monotonic()
+  expect outcome_of(Script { steps: [:sleep(11s), ready, :sleep(1h)], ignores_signals: true })
+    == "not ready in time"
+  expect Clock.monotonic() - start < 13s
+}
+
+test "the folder keeps the command and the output" {
+  _ = outcome_of(Script { steps: [:stdout("Loading\n"), ready] })
+  expect Exec.calls == [["/games/game", "level 1"]]
+  expect io.read_text("first/output.log") == "Loading\nMain menu\n"
+  expect io.read_text("first/command.sh")
+    .ends_with("export XAUTHORITY=/home/ann/.Xauthority\nexport B=0\nexec /games/game 'level 1'\n")
+}
+
+test "a folder is never used twice" {
+  _ = outcome_of(Script { steps: [ready] })
+  expect launcher().run(launch("00"), "first") fails io.Error { reason: :exists, .. }
+  expect Exec.calls.size == 1
+}
+
+test "a program that can't be started hasn't failed" {
+  expect outcome_of(Script { runnable: false }) fails NoOutcome.cannot_start(_)
+}

@@ -1,0 +1,42 @@
+// Decides whether a launch passed, from what it printed and how it ended.
+import unix { SignalKind }
+
+// `stopped` means that it was still running when its time was up, and was stopped from here.
+pub type Ending = exited(Int) | killed(Int) | stopped
+
+pub data Outcome { was_ready: Bool, ending: Ending }
+
+pub fn Outcome.passed(self) -> Bool { @was_ready and @ending is :exited(0) | :stopped }
+
+// Whether a signal comes from a fault in the program, and not from being stopped.
+pub fn is_crash(signal: Int) -> Bool {
+  SignalKind.of_number(signal) is some(:segv | :abrt | :bus | :ill | :fpe | :trap | :sys)
+}
+
+pub fn Outcome.describe(self) -> Text {
+  if @passed() { return "passed" }
+  moment = if @was_ready { "after it was ready" } else { "before it was ready" }
+  match @ending {
+    :exited(code) => "exited with {code} {moment}"
+    :killed(signal) => "killed by {signal_name(signal)} {moment}"
+    :stopped => "not ready in time"
+  }
+}
+
+fn signal_name(number: Int) -> Text {
+  kind = SignalKind.of_number(number) else return "signal {number}"
+  "SIG{kind.name.upper_ascii()}"
+}
+
+// Looks for a message in output that arrives in pieces, without keeping all of the output.
+pub type Lookout { message: Text, recent: List<u8> = [] }
+
+pub fn Lookout.new(message: Str) -> Lookout { Lookout { message } }
+
+// Takes the next piece. The first piece for which it returns true is the one that ends the message.
+pub fn Lookout.sees_message(edit self, piece: [u8]) -> Bool {
+  @recent.extend(piece)
+  is_seen = @recent.contains(@message)
+  @recent = copy @recent.last_items(@message.size)
+  is_seen
+}

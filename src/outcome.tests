@@ -1,0 +1,32 @@
+fn described(was_ready: Bool, ending: Ending) -> Text { Outcome { was_ready, ending }.describe() }
+
+test described {
+  true, :stopped     => "passed"
+  true, :exited(0)   => "passed"
+  true, :exited(3)   => "exited with 3 after it was ready"
+  true, :killed(11)  => "killed by SIGSEGV after it was ready"
+  false, :stopped    => "not ready in time"
+  false, :exited(0)  => "exited with 0 before it was ready"
+  false, :killed(32) => "killed by signal 32 before it was ready"
+}
+
+test is_crash {
+  6  => true
+  11 => true
+  9  => false
+  15 => false
+}
+
+type Letter = a | b
+
+test "the message is seen as soon as it's complete, however it's cut up" (
+  pieces: List<List<Letter>>,
+) {
+  var lookout = Lookout.new("abab"), printed = ""
+  for letters in pieces {
+    piece = letters.map(letter => letter.name).join("")
+    printed.add(piece)
+    expect lookout.sees_message(piece) == printed.contains("abab")
+    if printed.contains("abab") { return }
+  }
+}
