@@ -1,4 +1,6 @@
 // Small spaces for the other modules' tests, and a slow way to list all of a space's launches.
+import ./evidence { Trial }
+import ./outcome { Outcome }
 import ./space { Choice, Launch, Option, Pair, Space }
 
 // The options are named a, b, c and so on, and their values 0, 1, 2 and so on.
@@ -51,3 +53,13 @@ pub fn pick_pairs(sizes: [Size], picks: [u8]) -> List<Pair> {
 pub data SmallSpace { sizes: ValueCounts, forbidden: List<u8> } where forbidden.size <= 8
 
 pub fn SmallSpace.build(self) -> Space { space_of(@sizes, pick_pairs(@sizes, @forbidden)) }
+
+pub fn trial_of(launch: Launch, passes: Bool) -> Trial {
+  Trial {
+    launch,
+    outcome: Outcome { was_ready: passes, ending: :exited(if passes { 0 } else { 1 }) },
+  }
+}
+
+pub fn passed(text: Str) -> Trial { trial_of(launch(text), true) }
+pub fn failed(text: Str) -> Trial { trial_of(launch(text), false) }

@@ -4,9 +4,9 @@ import system { Disks, FakeDisk, FakeEnv }
 import ./examples { launch }
 import ./plan
 
-with Exec, Scripts = FakeExec.new(),
+with Fs, Disk, Disks, FileInfo, FileControl = FakeDisk.new(),
+  Exec, Scripts = FakeExec.new(),
   Net = FakeStreams.new(),
-  Fs, Disk, Disks, FileInfo, FileControl = FakeDisk.new(),
   Env = FakeEnv { vars: Map.of_pairs([("HOME", "/home/ann")]), arguments: [] }
 
 fn launcher() -> Launcher {

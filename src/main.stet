@@ -3,18 +3,46 @@ import cli
 import io
 import system
 import ./cover
+import ./launcher { Launcher }
 import ./plan { BadPlan }
 import ./report
+import ./session
 
-// Lists the launches that cover every allowed pair of option values.
-data Options { plan: cli.File }
+type LaunchLimit = Int where it >= 1
 
-Options is cli.Cli { plan as "PLAN" }
+// Launches a program with every allowed pair of option values, and reports which pairs crash it.
+data Options {
+  plan: cli.File,
+  out: cli.File?,              // keep each run's folders and report in DIR (default: launches)
+  max_launches: LaunchLimit?,  // stop after N launches
+  dry_run: Bool,               // list the covering launches, and run nothing
+}
+
+Options is cli.Cli { plan as "PLAN", out as "--out DIR" }
 
 fn run(options: Options) -> u8 {
-  space = plan.parse(io.read_text(options.plan.path())).space
-  io.write_stdout(report.preview(space, cover.build(space)))
-  0
+  test_plan = plan.parse(io.read_text(options.plan.path()))
+  series = cover.build(test_plan.space)
+  if options.dry_run {
+    io.write_stdout(report.preview(test_plan.space, series))
+    return 0
+  }
+
+  (plan_folder, _) = io.real_path(options.plan.path()).cut_last('/')
+  folder = session.make_run_folder(options.out?.path() else "launches")
+  done =
+    session.run(Launcher { plan: test_plan, plan_folder }, series, folder, options.max_launches)
+  text = report.full(test_plan.space, series, done)
+
+  // Each copy of the report is attempted, even if the other can't be written.
+  io.save("{folder}/report.txt", text) catch e {
+    io.write_stdout(text)
+    fail e
+  }
+
+  io.write_stdout(text)
+  io.print_error("The report and each launch's folder are in {folder}.")
+  done.exit_code()
 }
 
 fn main() -> u8 {

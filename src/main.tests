@@ -1,5 +1,7 @@
 // These tests run the real main on a simulated machine.
-import server/scenarios { CommandResult, run_command, write_file }
+import exec { Script }
+import tasks
+import server/scenarios { CommandResult, read_file, run_command, write_file }
 
 const game_plan = """
   run game \{language} \{subtitles} \{save}
@@ -10,31 +12,39 @@ const game_plan = """
   forbid language=ja subtitles=off
   """
 
+with scenarios
+
 fn with_tool(scene: fn()) {
-  scenarios.run(main, autostart: false, files: [("plan", game_plan)], scene)
+  scenarios.run(main, autostart: false, files: [("plan", game_plan)], () => {
+    Exec.register("game", Script { steps: [:stdout("Main menu\n"), :sleep(1h)] })
+    scene()
+  })
 }
 
-test "the launches are listed, along with the pairs that none could hold" with scenarios {
+fn crash_with(values: [Text]) { Exec.register("game", Script { code: 1 }, values) }
+
+test "a dry run lists the launches, and the pairs that none could hold" {
   with_tool(() => {
     write_file("plan", "{game_plan}\nforbid subtitles=on save=cloud")
     expected = """
-      4 launches would cover 9 of 10 allowed pairs.
-
       Launches:
-        language=en subtitles=on save=local
-        language=en subtitles=off save=local
-        language=en subtitles=off save=cloud
-        language=ja subtitles=on save=local
+        language=en  subtitles=on   save=local
+        language=en  subtitles=off  save=local
+        language=en  subtitles=off  save=cloud
+        language=ja  subtitles=on   save=local
 
       Ruled out by the forbidden pairs:
         language=ja save=cloud
 
+      4 launches would cover 9 of 10 allowed pairs.
+
       """
-    expect run_command("plan") == CommandResult { stdout: expected }
+    expect run_command("plan --dry-run") == CommandResult { stdout: expected }
+    expect Exec.calls.is_empty()
   })
 }
 
-test "a plan that's missing or wrong is refused" with scenarios {
+test "a plan that's missing or wrong is refused" {
   with_tool(() => {
     expect run_command("x")
       == CommandResult { exit_code: 2, stderr: "pairlaunch: x: no such file or folder\n" }
@@ -43,5 +53,70 @@ test "a plan that's missing or wrong is refused" with scenarios {
       == CommandResult { exit_code: 2, stderr: "pairlaunch: plan:7: language has no value de\n" }
     write_file("plan", "")
     expect run_command("plan").stderr == "pairlaunch: plan: it takes two options to make a pair\n"
+  })
+}
+
+test "a game that always starts has every pair cleared" {
+  with_tool(() => {
+    result = run_command("plan")
+    expect result.exit_code == 0
+    expect result.stdout.ends_with("11 allowed pairs: 11 cleared, 0 suspect, 0 untested.\n")
+    expect read_file("launches/run-1/report.txt") == result.stdout
+    expect not Exec.calls.any(words => words.has("ja") and words.has("off"))
+  })
+}
+
+test "a pair that no launch could hold is untested, and doesn't fail the run" {
+  with_tool(() => {
+    write_file("plan", "{game_plan}\nforbid subtitles=on save=cloud")
+    result = run_command("plan")
+    expect result.exit_code == 0
+    expect result.stdout.contains(
+      "Untested:\n  language=ja save=cloud  ruled out by the forbidden pairs\n\n"
+    )
+  })
+}
+
+test "a crash leaves its pair suspect" {
+  with_tool(() => {
+    crash_with(["ja", "cloud"])
+    result = run_command("plan")
+    expect result.exit_code == 1
+    expect result.stdout.contains(
+      "Suspect:\n  language=ja save=cloud\n  subtitles=on save=cloud\n\n"
+    )
+  })
+}
+
+test "the limit on launches leaves pairs untested, unless it's just enough" {
+  with_tool(() => {
+    result = run_command("plan --max-launches 1")
+    expect result.exit_code == 3 and Exec.calls.size == 1
+    expect result.stdout.count("not reached") == 8
+    expect result.stdout.ends_with(
+      "3 cleared, 0 suspect, 8 untested.\nStopped early, at the limit on launches.\n"
+    )
+    expect run_command("plan --max-launches 5").exit_code == 0
+  })
+}
+
+test "a program that can't be started makes no pair suspect" {
+  with_tool(() => {
+    Exec.register("game", Script { runnable: false })
+    result = run_command("plan")
+    expect result.exit_code == 2
+    expect result.stdout.contains("0 suspect, 11 untested.\nStopped early: launch 1 couldn't start")
+  })
+}
+
+test "runs that start together get folders of their own" {
+  with_tool(() => {
+    write_file("out/run-7/report.txt", "earlier")
+    results = simulate(only: [], () => tasks.map_index(3, _ => run_command("plan --out out")))
+    expect results.all(result => result.exit_code == 0)
+    expect read_file("out/run-7/report.txt") == "earlier"
+    for number in 8..=10 {
+      expect read_file("out/run-{number}/report.txt") == results[0].stdout
+    }
   })
 }

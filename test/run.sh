@@ -1,34 +1,66 @@
 #!/bin/sh
-# Tests the output and exit codes of the built program, $PROGRAM. It runs in an empty folder.
+# Launches real processes, for what the fake ones can't show.
 set -eu
+. "$(dirname "$0")/helpers.sh"
 
-# Runs a command, saves what it prints in the files out and err, and checks its exit code.
-expect_exit() {
-  expected_code=$1
-  shift
-  code=0
-  "$@" > out 2> err || code=$?
-  if [ "$code" != "$expected_code" ]; then
-    echo "$*: expected exit code $expected_code, but got $code: $(cat err)"
-    exit 1
-  fi
-}
-
-expect_text() {
-  grep -qF -- "$2" "$1" || { echo "expected '$2' in $1, but got: $(cat "$1")"; exit 1; }
-}
-
-cat > plan <<'END'
-run game {language} {save}
-ready up
-option language en ja
-option save local cloud
+echo 'Each launch starts in an empty folder, which is also its home.'
+cat > game <<'END'
+#!/bin/sh
+[ -z "$(ls -A)" ] && [ "$HOME" = "$(pwd -P)" ] && [ "$SAVE" = "$HOME/$2" ] || exit 1
+mkdir -p "$XDG_DATA_HOME" && touch "$XDG_DATA_HOME/progress" "$SAVE"
+echo "up in $1" >&2
 END
+chmod +x game
+cat > plan <<'END'
+run ./game {language} {save}
+env SAVE={folder}/{save}
+ready up
+option language en
+option save local 'in cloud' none
+END
+expect_exit 0 env XDG_DATA_HOME="$PWD/shared" "$PROGRAM" plan
+expect_text out '3 allowed pairs: 3 cleared'
+[ ! -e shared ] || fail "the game reached the user's own data"
+[ "$(cat launches/run-1/2/output.log)" = 'up in en' ] || fail 'the output was changed'
+
+echo 'The saved command repeats a launch.'
+find launches/run-1/1/home -mindepth 1 -delete
+expect_exit 0 sh launches/run-1/1/command.sh
+
+echo "A message is seen even if the program's C library would buffer it in a pipe."
+one_launch '{ echo up; sleep 100; } | grep up' 'watch 0s'
 expect_exit 0 "$PROGRAM" plan
-expect_text out '4 launches would cover 4 of 4 allowed pairs.'
 
-expect_exit 2 "$PROGRAM" missing
-expect_text err 'no such file or folder'
+echo 'A message is seen after a flood of output, just before the exit.'
+one_launch 'head -c 5000000 /dev/zero; printf up' 'watch 1m'
+expect_exit 0 "$PROGRAM" plan --out flood
+[ "$(wc -c < flood/run-1/1/output.log)" = 5000002 ] || fail 'output was lost'
 
-expect_exit 0 "$PROGRAM" --help
-expect_text out usage
+echo 'A crash counts after the ready message, and even as the launch is being stopped.'
+one_launch 'ulimit -c 0; echo up; kill -SEGV $$' 'watch 1m'
+expect_exit 1 "$PROGRAM" plan
+expect_text out 'killed by SIGSEGV after it was ready'
+one_launch 'ulimit -c 0; trap "kill -ABRT $$" TERM; echo up; sleep 100 & wait' 'watch 0s'
+expect_exit 1 "$PROGRAM" plan
+expect_text out 'killed by SIGABRT after it was ready'
+
+echo 'A launch that hangs is stopped, even if it ignores SIGTERM or never stops printing.'
+for hang in 'trap "" TERM; sleep 100' 'while :; do echo loading; done' 'kill -STOP $$'; do
+  one_launch "$hang" 'timeout 300ms'
+  expect_exit 1 timeout 30 "$PROGRAM" plan
+  expect_text out 'not ready in time'
+done
+
+echo 'A helper that has left the session still ends with the launch.'
+for ending in 'exit 0' 'sleep 100'; do
+  rm -f helper
+  one_launch "setsid sh -c 'echo \$\$ > \"\$0\"; exec sleep 100' \"\$1/helper\" &
+    until [ -s \"\$1/helper\" ]; do sleep 0.05; done; echo up; $ending" 'watch 200ms'
+  expect_exit 0 "$PROGRAM" plan
+  ! is_running "$(cat helper)" || fail 'the helper is still running'
+done
+
+echo 'A program that is missing is no crash.'
+rm game
+expect_exit 2 "$PROGRAM" plan
+expect_text out "launch 1 couldn't start"

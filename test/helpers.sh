@@ -1,0 +1,32 @@
+# Shared by the scripts here, which each run the built $PROGRAM in an empty folder.
+
+fail() {
+  echo "$*"
+  exit 1
+}
+
+# Runs a command, saves what it prints in the files out and err, and checks its exit code.
+expect_exit() {
+  expected_code=$1
+  shift
+  code=0
+  "$@" > out 2> err || code=$?
+  [ "$code" = "$expected_code" ] ||
+    fail "$*: expected exit code $expected_code, but got $code: $(cat out err)"
+}
+
+expect_text() {
+  grep -qF -- "$2" "$1" || fail "expected '$2' in $1, but got: $(cat "$1")"
+}
+
+# Writes a game with this body, and a plan that launches it once. Other arguments are more lines.
+one_launch() {
+  printf '#!/bin/sh\n%s\n' "$1" > game
+  chmod +x game
+  shift
+  printf '%s\n' 'run ./game {here} {a} {b}' 'ready up' 'option a 1' 'option b 1' "$@" > plan
+}
+
+is_running() {
+  [ -e "/proc/$1" ] && ! grep -qs '^State:.Z' "/proc/$1/status"
+}
