@@ -24,3 +24,13 @@ pub fn coverage(space: Space, trials: [Trial]) -> Coverage {
     untested: pairs.filter(pair => status(trials, pair) == :untested),
   }
 }
+
+// A launch that failed, and those of its pairs that haven't been cleared. There may be none.
+pub data Failure { launch: Launch, suspects: Set<Pair> }
+
+pub fn failures(trials: [Trial]) -> List<Failure> {
+  trials.filter(trial => not trial.passed()).map(trial => {
+    suspects = trial.launch.pairs().filter(pair => status(trials, pair) == :suspect)
+    Failure { launch: trial.launch, suspects: Set.of(suspects) }
+  })
+}

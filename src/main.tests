@@ -77,14 +77,12 @@ test "a pair that no launch could hold is untested, and doesn't fail the run" {
   })
 }
 
-test "a crash leaves its pair suspect" {
+test "a follow-up clears the pair that only shared a launch with the crash" {
   with_tool(() => {
     crash_with(["ja", "cloud"])
     result = run_command("plan")
     expect result.exit_code == 1
-    expect result.stdout.contains(
-      "Suspect:\n  language=ja save=cloud\n  subtitles=on save=cloud\n\n"
-    )
+    expect result.stdout.contains("Suspect:\n  language=ja save=cloud\n\n")
   })
 }
 

@@ -28,7 +28,7 @@ pub fn make_run_folder(results: Path) -> Path {
 // It doesn't fail, since whatever ends it, the launches up to then are worth reporting.
 pub fn run(launcher: Launcher, cover: Cover, folder: Path, max_launches: Int?) -> Session {
   var trials = List<Trial>()
-  while strategy.next_launch(cover, trials) is some(launch) {
+  while strategy.next_launch(launcher.plan.space, cover, trials) is some(launch) {
     if trials.size == max_launches { return Session { trials, end: :out_of_launches } }
     number = trials.size + 1
     outcome = launcher.run(launch, "{folder}/{number}") catch e {
@@ -41,7 +41,8 @@ pub fn run(launcher: Launcher, cover: Cover, folder: Path, max_launches: Int?) -
       return Session { trials, end }
     }
 
-    io.print_error("launch {number} of {cover.launches.size}: {outcome.describe()}")
+    place = if number <= cover.launches.size { "of {cover.launches.size}" } else { "(follow-up)" }
+    io.print_error("launch {number} {place}: {outcome.describe()}")
     trials.push(Trial { launch, outcome })
   }
 

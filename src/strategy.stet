@@ -1,7 +1,11 @@
 // Decides what to launch next, from the launches so far.
 import ./cover { Cover }
 import ./evidence { Trial }
-import ./space { Launch }
+import ./follow_up
+import ./space { Launch, Space }
 
 // Returns none when there's nothing left to learn.
-pub fn next_launch(cover: Cover, trials: [Trial]) -> Launch? { cover.launches.get(trials.size) }
+pub fn next_launch(space: Space, cover: Cover, trials: [Trial]) -> Launch? {
+  if trials.size < cover.launches.size { return cover.launches[trials.size] }
+  follow_up.next_launch(space, trials)
+}

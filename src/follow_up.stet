@@ -1,0 +1,114 @@
+// Chooses launches that separate the suspects. Each one is for a suspect that hasn't had a fair
+// chance yet, and keeps it as far from the others as it can.
+//
+// This comes to an end. A follow-up that passes clears its suspect, and one that fails is a strike
+// against it. A suspect that has struck out only gets another launch with fewer companions than
+// ever, and a strike is only taken back when something new is learned.
+import random { Rng }
+import ./evidence { Failure, Trial }
+import ./search
+import ./space { Launch, Pair, Space }
+
+// One failure may be a fluke, so it takes a second to give up on a pair. It takes a third if the
+// pair can't be the only suspect in a launch, since its company may have been at fault.
+const max_strikes_alone = 2
+const max_strikes_in_company = 3
+
+// How many launches are drafted for a suspect that can't be launched without others.
+const drafts_per_suspect = 5
+
+// How much worse a suspect is than a cleared pair, as company for another suspect.
+const suspect_cost = 100
+
+// The case against one suspect. A strike is a failure that can't be explained without it, and
+// `fewest_suspects` is the number of suspects in the most telling of those.
+type Case { strikes: Int = 0, strikes_alone: Int = 0, fewest_suspects: Int? = none }
+
+type Inquiry { space: read Space, failures: List<Failure>, cases: Map<Pair, Case> }
+
+// Returns none once every suspect has had its chance.
+pub fn next_launch(space: Space, trials: [Trial]) -> Launch? {
+  inquiry = Inquiry.new(space, trials)
+  suspects = inquiry.cases.keys().sorted_by(pair => inquiry.cases[pair].priority())
+  var rng = random.new(1)
+  for suspect in suspects {
+    if inquiry.isolate(suspect, edit rng) is some(launch) { return launch }
+  }
+
+  none
+}
+
+// The likeliest to be innocent go first, since each pair that's cleared makes room for others.
+fn Case.priority(self) -> (Int, Int) { (@strikes, -(@fewest_suspects else 0)) }
+
+// Whether the suspect deserves a launch that has this many suspects in all.
+fn Case.deserves(self, suspect_count: Int) -> Bool {
+  if suspect_count == 1 { return @strikes_alone < max_strikes_alone }
+  fewest = @fewest_suspects else return true
+  suspect_count < fewest or @strikes < max_strikes_in_company
+}
+
+fn Inquiry.new(space: Space, trials: [Trial]) -> Inquiry {
+  failures = evidence.failures(trials).filter(failure => not failure.suspects.is_empty())
+  var cases = Map<Pair, Case>()
+  for failure in failures {
+    explanations = failures_within(failures, failure.suspects)
+    size = failure.suspects.size
+    for suspect in failure.suspects {
+      edit case = cases.get_or_insert(suspect, Case {})
+      if explanations.all(other => other.suspects.has(suspect)) {
+        case.strikes += 1
+        if size == 1 { case.strikes_alone += 1 }
+        case.fewest_suspects = min(case.fewest_suspects else size, size)
+      }
+    }
+  }
+
+  Inquiry { space, failures, cases }
+}
+
+// The failures that a launch with these suspects would be expected to repeat.
+fn failures_within(failures: [Failure], suspects: Set<Pair>) -> List<Failure> {
+  failures.filter(failure => suspects.has_all(failure.suspects))
+}
+
+fn Inquiry.suspects_in(self, launch: Launch) -> Set<Pair> {
+  Set.of(launch.pairs().filter(pair => @cases.has(pair)))
+}
+
+// A launch that's bound to fail anyway would say nothing about the suspect.
+fn Inquiry.is_worth_trying(self, suspect: Pair, launch: Launch) -> Bool {
+  suspects = @suspects_in(launch)
+  @cases[suspect].deserves(suspects.size)
+    and failures_within(@failures, suspects).all(failure => failure.suspects.has(suspect))
+}
+
+// Returns a launch with the suspect and as few others as can be found, if that's worth trying.
+fn Inquiry.isolate(self, suspect: Pair, edit rng: Rng) -> Launch? {
+  if not @cases[suspect].deserves(1) { return none }
+
+  earlier = @failures.map(failure => failure.launch).filter(launch => launch.holds(suspect))
+  alone = search.find_launch(@space, suspect, edit rng, pair => {
+    if pair != suspect and @cases.has(pair) { :avoid } else { @rate(pair, suspect, earlier) }
+  })
+
+  if alone is not none { return alone }
+
+  var drafts = List<Launch>()
+  for _ in 0..drafts_per_suspect {
+    draft = search.find_launch(@space, suspect, edit rng, pair => @rate(pair, suspect, earlier))
+    drafts.push(try draft)
+  }
+
+  drafts.retain(draft => @is_worth_trying(suspect, draft))
+  drafts.min_by(draft => @suspects_in(draft).size)
+}
+
+// Rates a pair as company for the suspect, which has failed in the `earlier` launches. New company
+// is better than old, which may have been the real cause.
+fn Inquiry.rate(self, pair: Pair, suspect: Pair, earlier: [Launch]) -> search.Rating {
+  times_together = earlier.count(launch => launch.holds(pair))
+  case = @cases.get(pair) else return :worth(-times_together)
+  if pair != suspect and case.strikes_alone > 0 { return :avoid }
+  :worth(-suspect_cost * (1 + times_together) - case.strikes)
+}

@@ -1,0 +1,93 @@
+// These run whole investigations of made-up games, and compare them with all the launches there
+// are.
+import ./evidence
+import ./examples {
+  SmallSpace, choice, every_allowed_launch, is_in, pair, pick_pairs, space_of, trial_of,
+}
+import ./space { Choice, Pair }
+
+// The game crashes when it's given all the values of any one bug.
+fn crashes(bugs: [List<Choice>], launch: Launch) -> Bool {
+  bugs.any(bug => bug.all(each => launch.values[each.option] == each.value))
+}
+
+fn play(space: Space, passes: fn(Launch, Int) -> Bool) -> List<Trial> {
+  series = cover.build(space)
+  var trials = List<Trial>()
+  while next_launch(space, series, trials) is some(launch) {
+    expect not space.forbidden.any(forbidden => is_in(forbidden, launch))
+    expect trials.size < 2000
+    trials.push(trial_of(launch, passes(launch, trials.size)))
+  }
+
+  trials
+}
+
+fn investigate(space: Space, bugs: [List<Choice>]) -> List<Trial> {
+  play(space, (launch, _) => not crashes(bugs, launch))
+}
+
+// The pairs that could have been in a launch that passed, but weren't.
+fn hidden_pairs(space: Space, bugs: [List<Choice>], trials: [Trial]) -> List<Pair> {
+  good = every_allowed_launch(space).filter(launch => not crashes(bugs, launch))
+  space.allowed_pairs().keys().filter(wanted => {
+    good.any(launch => is_in(wanted, launch))
+      and not trials.any(trial => is_in(wanted, trial.launch) and good.has(trial.launch))
+  })
+}
+
+fn suspects(space: Space, trials: [Trial]) -> List<Pair> {
+  evidence.coverage(space, trials).suspect.keys()
+}
+
+test "with no failures there are no follow-ups" (small: SmallSpace) {
+  space = small.build()
+  expect investigate(space, []).map(trial => trial.launch) == cover.build(space).launches
+}
+
+test "one bad pair hides no other" (small: SmallSpace, pick: u8) {
+  space = small.build()
+  bugs = pick_pairs(small.sizes, [pick]).map(bad => bad.choices())
+  expect hidden_pairs(space, bugs, investigate(space, bugs)) == []
+}
+
+test "any two bad pairs are told from all the rest" {
+  space = space_of([3, 3, 3])
+  pairs = space.allowed_pairs().keys()
+  for at, one in pairs {
+    for other in pairs[at + 1..] {
+      expect suspects(space, investigate(space, [one.choices(), other.choices()])) == [one, other]
+    }
+  }
+}
+
+test "a suspect that can be launched without the others has failed twice that way" (
+  small: SmallSpace,
+  picks: List<u8>,
+) {
+  space = small.build()
+  trials =
+    investigate(space, pick_pairs(small.sizes, picks.first_items(5)).map(bad => bad.choices()))
+  left = suspects(space, trials)
+  for suspect in left {
+    alone = every_allowed_launch(space)
+      .filter(launch => left.filter(each => is_in(each, launch)) == [suspect])
+    if not alone.is_empty() { expect trials.count(trial => alone.has(trial.launch)) >= 2 }
+  }
+}
+
+test "a value that always crashes hides no other pair" (small: SmallSpace) {
+  space = small.build()
+  bugs: List<List<Choice>> = [[choice("b0")]]
+  expect hidden_pairs(space, bugs, investigate(space, bugs)) == []
+}
+
+test "a fluke leaves no suspect" {
+  space = space_of([3, 3, 3, 3])
+  fluke = each(0..9)
+  expect suspects(space, play(space, (_, at) => at != fluke)) == []
+}
+
+test "it ends, whatever the launches do" (small: SmallSpace, results: List<Bool>) {
+  _ = play(small.build(), (_, at) => not results.is_empty() and results[at % results.size])
+}
