@@ -1,5 +1,5 @@
 // Chooses launches that separate the suspects. Each one is for a suspect that hasn't had a fair
-// chance yet, and keeps it as far from the others as it can.
+// chance yet. It keeps that apart from the others, except for some that are probably innocent too.
 //
 // This comes to an end. A follow-up that passes clears its suspect, and one that fails is a strike
 // against it. A suspect that has struck out only gets another launch with fewer companions than
@@ -20,6 +20,12 @@ const drafts_per_suspect = 5
 // How much worse a suspect is than a cleared pair, as company for another suspect.
 const suspect_cost = 100
 
+// A launch tells the most when it's about as likely to pass as to fail.
+const max_risk = 0.5
+
+// The chance that a suspect is guilty, if each of its failures can be explained without it.
+const risk_without_strikes = 0.1
+
 // The case against one suspect. A strike is a failure that can't be explained without it, and
 // `fewest_suspects` is the number of suspects in the most telling of those.
 type Case { strikes: Int = 0, strikes_alone: Int = 0, fewest_suspects: Int? = none }
@@ -32,14 +38,22 @@ pub fn next_launch(space: Space, trials: [Trial]) -> Launch? {
   suspects = inquiry.cases.keys().sorted_by(pair => inquiry.cases[pair].priority())
   var rng = random.new(1)
   for suspect in suspects {
-    if inquiry.isolate(suspect, edit rng) is some(launch) { return launch }
+    if inquiry.isolate(suspect, edit rng) is some(launch) {
+      return inquiry.add_passengers(launch, suspect, suspects)
+    }
   }
 
   none
 }
 
 // The likeliest to be innocent go first, since each pair that's cleared makes room for others.
-fn Case.priority(self) -> (Int, Int) { (@strikes, -(@fewest_suspects else 0)) }
+fn Case.priority(self) -> (Int, F64) { (@strikes, @risk()) }
+
+// A guess at the chance that the suspect is guilty.
+fn Case.risk(self) -> F64 {
+  fewest = @fewest_suspects else return risk_without_strikes
+  1.0 / F64(fewest)
+}
 
 // Whether the suspect deserves a launch that has this many suspects in all.
 fn Case.deserves(self, suspect_count: Int) -> Bool {
@@ -111,4 +125,21 @@ fn Inquiry.rate(self, pair: Pair, suspect: Pair, earlier: [Launch]) -> search.Ra
   case = @cases.get(pair) else return :worth(-times_together)
   if pair != suspect and case.strikes_alone > 0 { return :avoid }
   :worth(-suspect_cost * (1 + times_together) - case.strikes)
+}
+
+// Changes the launch to hold more suspects, so that one pass can clear several.
+fn Inquiry.add_passengers(self, take launch: Launch, suspect: Pair, others: [Pair]) -> Launch {
+  var count = @suspects_in(launch).size
+  for other in others {
+    fuller = launch.with_choice(other.first).with_choice(other.second)
+    if not fuller.holds(suspect) or not @space.allows(fuller) { continue }
+    aboard = @suspects_in(fuller)
+    risk = aboard.map(pair => @cases[pair].risk()).sum()
+    if aboard.size > count and risk <= max_risk and @is_worth_trying(suspect, fuller) {
+      launch = fuller
+      count = aboard.size
+    }
+  }
+
+  launch
 }

@@ -30,6 +30,11 @@ pub fn Launch.has(self, choice: Choice) -> Bool {
 
 pub fn Launch.holds(self, pair: Pair) -> Bool { @has(pair.first) and @has(pair.second) }
 
+pub fn Launch.with_choice(take self, choice: Choice) -> Launch {
+  @values[choice.option] = choice.value
+  self
+}
+
 pub fn Launch.choices(self) -> List<Choice> {
   List.filled_by(@values.size, option => Choice { option, value: @values[option] })
 }

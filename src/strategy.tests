@@ -91,3 +91,11 @@ test "a fluke leaves no suspect" {
 test "it ends, whatever the launches do" (small: SmallSpace, results: List<Bool>) {
   _ = play(small.build(), (_, at) => not results.is_empty() and results[at % results.size])
 }
+
+// The failed launch has 66 pairs, and many of them are in no other launch of the series.
+test "suspects are cleared several at a time" {
+  space = space_of(List.filled(12, Size(4)))
+  trials = investigate(space, [pair("a0 b1").choices()])
+  expect suspects(space, trials) == [pair("a0 b1")]
+  expect trials.size - cover.build(space).launches.size <= 8
+}
