@@ -1,6 +1,6 @@
 // What the launches so far say about each pair.
 import ./outcome { Outcome }
-import ./space { Launch, Pair, Space }
+import ./space { Choice, Launch, Pair, Space }
 
 // A launch that was seen to its end.
 pub data Trial { launch: Launch, outcome: Outcome }
@@ -12,6 +12,10 @@ pub type Status = cleared | suspect | untested
 pub fn status(trials: [Trial], pair: Pair) -> Status {
   if trials.any(trial => trial.launch.holds(pair) and trial.passed()) { return :cleared }
   if trials.any(trial => trial.launch.holds(pair)) { :suspect } else { :untested }
+}
+
+pub fn has_passed(trials: [Trial], combination: [Choice]) -> Bool {
+  trials.any(trial => trial.launch.has_all(combination) and trial.passed())
 }
 
 pub data Coverage { cleared: Set<Pair>, suspect: Set<Pair>, untested: Set<Pair> }

@@ -36,14 +36,18 @@ type Inquiry { space: read Space, failures: List<Failure>, cases: Map<Pair, Case
 pub fn next_launch(space: Space, trials: [Trial]) -> Launch? {
   inquiry = Inquiry.new(space, trials)
   suspects = inquiry.cases.keys().sorted_by(pair => inquiry.cases[pair].priority())
-  var rng = random.new(1)
+  var rng = random.new(1), confirmation: Launch? = none
   for suspect in suspects {
-    if inquiry.isolate(suspect, edit rng) is some(launch) {
+    launch = inquiry.isolate(suspect, edit rng) else continue
+    if failures_within(inquiry.failures, inquiry.suspects_in(launch)).is_empty() {
       return inquiry.add_passengers(launch, suspect, suspects)
     }
+
+    // This one is expected to fail again, so it waits for those that may clear something.
+    if confirmation is none { confirmation = launch }
   }
 
-  none
+  confirmation
 }
 
 // The likeliest to be innocent go first, since each pair that's cleared makes room for others.

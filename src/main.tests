@@ -81,8 +81,40 @@ test "a follow-up clears the pair that only shared a launch with the crash" {
   with_tool(() => {
     crash_with(["ja", "cloud"])
     result = run_command("plan")
-    expect result.exit_code == 1
-    expect result.stdout.contains("Suspect:\n  language=ja save=cloud\n\n")
+    expected = """
+      Launches:
+        1  language=en  subtitles=on   save=local  passed
+        2  language=ja  subtitles=on   save=cloud  exited with 1 before it was ready
+        3  language=en  subtitles=off  save=cloud  passed
+        4  language=en  subtitles=off  save=local  passed
+        5  language=ja  subtitles=on   save=local  passed
+        6  language=en  subtitles=on   save=cloud  passed
+        7  language=ja  subtitles=on   save=cloud  exited with 1 before it was ready
+
+      Cleared:
+        language=en subtitles=on
+        language=en subtitles=off
+        language=ja subtitles=on
+        language=en save=local
+        language=en save=cloud
+        language=ja save=local
+        subtitles=on save=local
+        subtitles=on save=cloud
+        subtitles=off save=local
+        subtitles=off save=cloud
+
+      Suspect:
+        language=ja save=cloud
+
+      Most likely responsible:
+        language=ja save=cloud
+          failed 2 times, last in launch 7: exited with 1 before it was ready
+
+      7 launches: 5 passed, 2 failed.
+      11 allowed pairs: 10 cleared, 1 suspect, 0 untested.
+
+      """
+    expect (result.exit_code, result.stdout) == (1, expected)
   })
 }
 
@@ -116,5 +148,25 @@ test "runs that start together get folders of their own" {
     for number in 8..=10 {
       expect read_file("out/run-{number}/report.txt") == results[0].stdout
     }
+  })
+}
+
+test "a wrong ready message is blamed on no pair" {
+  with_tool(() => {
+    write_file("plan", game_plan.replace("Main menu", "Title screen"))
+    result = run_command("plan")
+    expect result.exit_code == 1
+    expect result.stdout.contains("not ready in time")
+      and result.stdout.contains("No launch passed")
+    expect not result.stdout.contains("Most likely")
+  })
+}
+
+test "a run that's cut short names each pair that could be to blame" {
+  with_tool(() => {
+    crash_with(["ja", "cloud"])
+    expect run_command("plan --max-launches 5").stdout.contains(
+      "responsible:\n  language=ja save=cloud\n    or subtitles=on save=cloud\n    failed 1 time,"
+    )
   })
 }

@@ -1,10 +1,14 @@
 // The words that people read. A report ends with what matters most, which is what a terminal shows.
 import printf
 import unicode
+import ./blame { Culprit }
 import ./cover { Cover }
-import ./evidence { Coverage }
+import ./evidence { Coverage, Trial }
 import ./session { Session }
 import ./space { Launch, Pair, Space }
+
+// The suspects are all listed anyway, so a culprit only names the first few of its rivals.
+const max_rivals_named = 3
 
 // What a dry run prints.
 pub fn preview(space: Space, cover: Cover) -> Text {
@@ -31,6 +35,7 @@ pub fn full(space: Space, cover: Cover, session: Session) -> Text {
     + section("Cleared", coverage.cleared.map(pair => pair_row(space, pair, "")))
     + section("Untested", untested)
     + section("Suspect", coverage.suspect.map(pair => pair_row(space, pair, "")))
+    + findings(space, session.trials)
     + summary(coverage, session)
 }
 
@@ -43,6 +48,34 @@ fn launch_rows(space: Space, session: Session) -> List<List<Text>> {
 
 fn launch_cells(space: Space, launch: Launch) -> List<Text> {
   launch.choices().map(choice => space.describe([choice]))
+}
+
+fn findings(space: Space, trials: [Trial]) -> Text {
+  if not trials.is_empty() and not trials.any(trial => trial.passed()) {
+    return "No launch passed, so no pair stands out. Check the command and the ready message.\n\n"
+  }
+
+  rows = blame.culprits(trials).flat_map(culprit => culprit_rows(space, trials, culprit))
+  section("Most likely responsible", rows)
+}
+
+fn culprit_rows(space: Space, trials: [Trial], culprit: Culprit) -> List<List<Text>> {
+  var lines: List<Text> = [space.describe(culprit.combination)]
+  for rival in culprit.rivals.first_items(max_rivals_named) {
+    lines.push("  or {space.describe(rival)}")
+  }
+
+  unnamed = culprit.rivals.size - max_rivals_named
+  if unnamed > 0 { lines.push("  or {unnamed.with_noun("other", "others")}") }
+
+  // The last is the best one to look into, since follow-ups have the least else wrong with them.
+  count = trials.count(trial => trial.launch.has_all(culprit.combination))
+  last = trials.find_last_where(trial => trial.launch.has_all(culprit.combination))
+    else panic("a culprit has failed")
+  lines.push(
+    "  failed {count.with_noun("time", "times")}, last in launch {last + 1}: {trials[last].outcome.describe()}"
+  )
+  lines.map(line => [line])
 }
 
 fn summary(coverage: Coverage, session: Session) -> Text {

@@ -30,6 +30,8 @@ pub fn Launch.has(self, choice: Choice) -> Bool {
 
 pub fn Launch.holds(self, pair: Pair) -> Bool { @has(pair.first) and @has(pair.second) }
 
+pub fn Launch.has_all(self, choices: [Choice]) -> Bool { choices.all(choice => @has(choice)) }
+
 pub fn Launch.with_choice(take self, choice: Choice) -> Launch {
   @values[choice.option] = choice.value
   self

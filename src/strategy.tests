@@ -1,5 +1,6 @@
 // These run whole investigations of made-up games, and compare them with all the launches there
 // are.
+import ./blame
 import ./evidence
 import ./examples {
   SmallSpace, choice, every_allowed_launch, is_in, pair, pick_pairs, space_of, trial_of,
@@ -98,4 +99,14 @@ test "suspects are cleared several at a time" {
   trials = investigate(space, [pair("a0 b1").choices()])
   expect suspects(space, trials) == [pair("a0 b1")]
   expect trials.size - cover.build(space).launches.size <= 8
+}
+
+fn blamed(trials: [Trial]) -> Set<List<Choice>> {
+  Set.of(blame.culprits(trials).map(culprit => culprit.combination))
+}
+
+test "a bad pair and a bad value are each blamed, and nothing else is" (pick: u8) {
+  space = space_of([3, 3, 3, 3, 3])
+  bugs: List<List<Choice>> = [pick_pairs([3, 3, 3, 3], [pick])[0].choices(), [choice("e1")]]
+  expect blamed(investigate(space, bugs)) == Set.of(bugs)
 }
