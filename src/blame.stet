@@ -1,5 +1,6 @@
 // Explains the failures with as few combinations of values as it can.
 import ./evidence { Failure, Trial }
+import ./narrowing
 import ./space { Choice }
 
 // `rivals` were in just the same failures, so nothing tells them from `combination`.
@@ -36,6 +37,10 @@ fn candidates(trials: [Trial], failures: [Failure]) -> List<Candidate> {
   var is_direct = Map<List<Choice>, Bool>()
   for failure in failures {
     for choice in failure.launch.choices() { is_direct[[choice]] = true }
+    if failure.suspects.is_empty() {
+      is_direct[narrowing.values_that_matter(trials, failure.launch)] = false
+    }
+
     for suspect in failure.suspects {
       edit direct = is_direct.get_or_insert(suspect.choices(), false)
       if failure.suspects.size == 1 { direct = true }

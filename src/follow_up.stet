@@ -2,8 +2,8 @@
 // chance yet. It keeps that apart from the others, except for some that are probably innocent too.
 //
 // This comes to an end. A follow-up that passes clears its suspect, and one that fails is a strike
-// against it. A suspect that has struck out only gets another launch with fewer companions than
-// ever, and a strike is only taken back when something new is learned.
+// against it. A suspect that has struck out only gets a launch with fewer companions than ever, or
+// without one that it has always had. A strike is only taken back when something new is learned.
 import random { Rng }
 import ./evidence { Failure, Trial }
 import ./search
@@ -103,14 +103,18 @@ fn Inquiry.is_worth_trying(self, suspect: Pair, launch: Launch) -> Bool {
 
 // Returns a launch with the suspect and as few others as can be found, if that's worth trying.
 fn Inquiry.isolate(self, suspect: Pair, edit rng: Rng) -> Launch? {
-  if not @cases[suspect].deserves(1) { return none }
-
   earlier = @failures.map(failure => failure.launch).filter(launch => launch.holds(suspect))
   alone = search.find_launch(@space, suspect, edit rng, pair => {
     if pair != suspect and @cases.has(pair) { :avoid } else { @rate(pair, suspect, earlier) }
   })
 
-  if alone is not none { return alone }
+  if alone is some(launch) {
+    return if @cases[suspect].deserves(1) or drops_common_value(launch, earlier) {
+      launch
+    } else {
+      none
+    }
+  }
 
   var drafts = List<Launch>()
   for _ in 0..drafts_per_suspect {
@@ -120,6 +124,13 @@ fn Inquiry.isolate(self, suspect: Pair, edit rng: Rng) -> Launch? {
 
   drafts.retain(draft => @is_worth_trying(suspect, draft))
   drafts.min_by(draft => @suspects_in(draft).size)
+}
+
+// Whether the launch lacks a value that all the earlier ones had. However often they've failed, the
+// crash may have needed that value, so the suspect could still pass.
+fn drops_common_value(launch: Launch, earlier: [Launch]) -> Bool {
+  earlier[0].choices()
+    .any(choice => not launch.has(choice) and earlier.all(each => each.has(choice)))
 }
 
 // Rates a pair as company for the suspect, which has failed in the `earlier` launches. New company

@@ -170,3 +170,14 @@ test "a run that's cut short names each pair that could be to blame" {
     )
   })
 }
+
+test "a launch that fails only once is called unreliable, and still fails the run" {
+  with_tool(() => {
+    Exec.register_once("game", Script { code: 1 })
+    result = run_command("plan")
+    expect result.exit_code == 1 and not result.stdout.contains("Most likely")
+    expect result.stdout.contains(
+      "Unreliable:\n  launch 1 failed, but launch 7 passed with the same values\n"
+    )
+  })
+}

@@ -56,7 +56,19 @@ fn findings(space: Space, trials: [Trial]) -> Text {
   }
 
   rows = blame.culprits(trials).flat_map(culprit => culprit_rows(space, trials, culprit))
-  section("Most likely responsible", rows)
+  section("Most likely responsible", rows) + section("Unreliable", fluke_rows(trials))
+}
+
+// No combination can explain a launch that has both failed and passed.
+fn fluke_rows(trials: [Trial]) -> List<List<Text>> {
+  var rows = List<List<Text>>()
+  for at, trial in trials {
+    if trial.passed() { continue }
+    twin = trials.find_where(other => other.launch == trial.launch and other.passed()) else continue
+    rows.push(["launch {at + 1} failed, but launch {twin + 1} passed with the same values"])
+  }
+
+  rows
 }
 
 fn culprit_rows(space: Space, trials: [Trial], culprit: Culprit) -> List<List<Text>> {

@@ -2,10 +2,11 @@
 import ./cover { Cover }
 import ./evidence { Trial }
 import ./follow_up
+import ./narrowing
 import ./space { Launch, Space }
 
 // Returns none when there's nothing left to learn.
 pub fn next_launch(space: Space, cover: Cover, trials: [Trial]) -> Launch? {
   if trials.size < cover.launches.size { return cover.launches[trials.size] }
-  follow_up.next_launch(space, trials)
+  follow_up.next_launch(space, trials) else narrowing.next_launch(space, trials)
 }

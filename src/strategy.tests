@@ -1,5 +1,6 @@
 // These run whole investigations of made-up games, and compare them with all the launches there
 // are.
+import random
 import ./blame
 import ./evidence
 import ./examples {
@@ -83,14 +84,23 @@ test "a value that always crashes hides no other pair" (small: SmallSpace) {
   expect hidden_pairs(space, bugs, investigate(space, bugs)) == []
 }
 
-test "a fluke leaves no suspect" {
+test "a fluke leaves no suspect, and nothing is blamed for it" {
   space = space_of([3, 3, 3, 3])
   fluke = each(0..9)
-  expect suspects(space, play(space, (_, at) => at != fluke)) == []
+  trials = play(space, (_, at) => at != fluke)
+  expect suspects(space, trials) == [] and blamed(trials).is_empty()
 }
 
-test "it ends, whatever the launches do" (small: SmallSpace, results: List<Bool>) {
-  _ = play(small.build(), (_, at) => not results.is_empty() and results[at % results.size])
+test "it ends with each failure explained, whatever the launches do" (
+  small: SmallSpace,
+  results: List<Bool>,
+) {
+  trials = play(small.build(), (_, at) => not results.is_empty() and results[at % results.size])
+  passes = trials.filter(trial => trial.passed()).map(trial => trial.launch)
+  bugs = blamed(trials).keys()
+  for trial in trials {
+    expect passes.is_empty() or crashes(bugs, trial.launch) == not passes.has(trial.launch)
+  }
 }
 
 // The failed launch has 66 pairs, and many of them are in no other launch of the series.
@@ -109,4 +119,19 @@ test "a bad pair and a bad value are each blamed, and nothing else is" (pick: u8
   space = space_of([3, 3, 3, 3, 3])
   bugs: List<List<Choice>> = [pick_pairs([3, 3, 3, 3], [pick])[0].choices(), [choice("e1")]]
   expect blamed(investigate(space, bugs)) == Set.of(bugs)
+}
+
+test "a crash that takes three values is narrowed down to them" {
+  space = space_of([3, 3, 3, 3, 3, 3])
+  values = cover.build(space).launches[each(0..cover.build(space).launches.size)].choices()
+  bug: List<Choice> = [values[each(0, 1)], values[each(2, 3)], values[5]]
+  trials = investigate(space, [bug])
+  expect suspects(space, trials) == []
+  expect blamed(trials).keys() == [bug]
+}
+
+test "a program that fails at random doesn't keep the launches going" (seed: u8) {
+  space = space_of(List.filled(10, Size(2)))
+  var rng = random.new(seed)
+  expect play(space, (_, _) => rng.below(2) == 0).size < 300
 }
