@@ -1,6 +1,7 @@
 // pairlaunch PLAN: smoke-tests a program with every allowed pair of its options' values.
 import cli
 import io
+import sockets
 import system
 import ./cover
 import ./launcher { Launcher }
@@ -30,8 +31,12 @@ fn run(options: Options) -> u8 {
 
   (plan_folder, _) = io.real_path(options.plan.path()).cut_last('/')
   folder = session.make_run_folder(options.out?.path() else "launches")
-  done =
-    session.run(Launcher { plan: test_plan, plan_folder }, series, folder, options.max_launches)
+  launcher = Launcher { plan: test_plan, plan_folder }
+  (done, signal) = sockets.until_signal(
+    [:int, :term, :hup],
+    15s,
+    () => session.run(launcher, series, folder, options.max_launches),
+  )
   text = report.full(test_plan.space, series, done)
 
   // Each copy of the report is attempted, even if the other can't be written.
@@ -42,6 +47,9 @@ fn run(options: Options) -> u8 {
 
   io.write_stdout(text)
   io.print_error("The report and each launch's folder are in {folder}.")
+
+  // Shells expect a program to end by the signal that it received.
+  if signal is some(received) { Signals.exit_with_signal(received) }
   done.exit_code()
 }
 

@@ -1,7 +1,7 @@
 // These tests run the real main on a simulated machine.
 import exec { Script }
 import tasks
-import server/scenarios { CommandResult, read_file, run_command, write_file }
+import server/scenarios { CommandResult, read_file, run_command, start_command, write_file }
 
 const game_plan = """
   run game \{language} \{subtitles} \{save}
@@ -179,5 +179,28 @@ test "a launch that fails only once is called unreliable, and still fails the ru
     expect result.stdout.contains(
       "Unreliable:\n  launch 1 failed, but launch 7 passed with the same values\n"
     )
+  })
+}
+
+test "a signal stops the launch that's running, which counts for nothing, and saves the report" {
+  with_tool(() => {
+    process = start_command("plan")
+    _ = tasks.sleep(1.5s)  // The second launch is ready, and is still being watched.
+    process.signal(:term)
+    expect process.wait_for_exit(1m) == 143
+    report = read_file("launches/run-1/report.txt") else "missing"
+    expect report.ends_with("3 cleared, 0 suspect, 8 untested.\nStopped early, by a signal.\n")
+    expect Exec.calls.size == 2
+  })
+}
+
+test "whatever fails, success is only reported with every pair cleared" {
+  with_tool(() => {
+    result = simulate(() => run_command("plan"))
+    expect not Exec.calls.any(words => words.has("ja") and words.has("off"))
+    if result.exit_code == 0 {
+      expect result.stdout.ends_with("11 cleared, 0 suspect, 0 untested.\n")
+      expect read_file("launches/run-1/report.txt") == result.stdout
+    }
   })
 }

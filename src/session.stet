@@ -1,6 +1,7 @@
 // One run of a plan: launches one after another, each in its own folder.
 import file_details
 import io
+import tasks
 import ./cover { Cover }
 import ./evidence { Trial }
 import ./launcher { Launcher, NoOutcome }
@@ -35,6 +36,7 @@ pub fn run(launcher: Launcher, cover: Cover, folder: Path, max_launches: Int?) -
       end: End = match e {
         NoOutcome(:interrupted) => :interrupted
         NoOutcome(:cannot_start(reason)) => :broke("launch {number} couldn't start: {reason}")
+        io.Error(_) if tasks.is_canceled() => :interrupted
         io.Error(failure) => :broke(failure.unquoted())
       }
 
