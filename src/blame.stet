@@ -15,10 +15,8 @@ pub fn culprits(trials: [Trial]) -> List<Culprit> {
   all_candidates = candidates(trials, failures)
   var unexplained = copy failures
   loop {
-    best = all_candidates
-        .filter(each => each.explained_count(unexplained) > 0)
-        .max_by(each => (each.is_direct, each.explained_count(unexplained), -each.combination.size))
-      else return found
+    useful = all_candidates.filter(each => each.explained_count(unexplained) > 0)
+    best = useful.max_by(each => each.rank(unexplained)) else return found
     rivals = all_candidates.filter(each => each.is_rival_of(best, failures))
     found.push(Culprit {
       combination: best.combination,
@@ -50,6 +48,10 @@ fn candidates(trials: [Trial], failures: [Failure]) -> List<Candidate> {
   is_direct
     .map((combination, direct) => Candidate { combination, is_direct: direct })
     .filter(each => not evidence.has_passed(trials, each.combination))
+}
+
+fn Candidate.rank(self, unexplained: [Failure]) -> (Bool, Int, Int) {
+  (@is_direct, @explained_count(unexplained), -@combination.size)
 }
 
 fn Candidate.explained_count(self, failures: [Failure]) -> Int {

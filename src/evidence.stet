@@ -33,8 +33,9 @@ pub fn coverage(space: Space, trials: [Trial]) -> Coverage {
 pub data Failure { launch: Launch, suspects: Set<Pair> }
 
 pub fn failures(trials: [Trial]) -> List<Failure> {
+  passes = trials.filter(trial => trial.passed())
   trials.filter(trial => not trial.passed()).map(trial => {
-    suspects = trial.launch.pairs().filter(pair => status(trials, pair) == :suspect)
+    suspects = trial.launch.pairs().filter(pair => status(passes, pair) != :cleared)
     Failure { launch: trial.launch, suspects: Set.of(suspects) }
   })
 }

@@ -17,6 +17,9 @@ const max_strikes_in_company = 3
 // How many launches are drafted for a suspect that can't be launched without others.
 const drafts_per_suspect = 5
 
+// How many suspects are offered a place in a launch. If most launches fail, there are thousands.
+const passengers_tried = 300
+
 // How much worse a suspect is than a cleared pair, as company for another suspect.
 const suspect_cost = 100
 
@@ -145,7 +148,7 @@ fn Inquiry.rate(self, pair: Pair, suspect: Pair, earlier: [Launch]) -> search.Ra
 // Changes the launch to hold more suspects, so that one pass can clear several.
 fn Inquiry.add_passengers(self, take launch: Launch, suspect: Pair, others: [Pair]) -> Launch {
   var count = @suspects_in(launch).size
-  for other in others {
+  for other in others.first_items(passengers_tried) {
     fuller = launch.with_choice(other.first).with_choice(other.second)
     if not fuller.holds(suspect) or not @space.allows(fuller) { continue }
     aboard = @suspects_in(fuller)

@@ -9,6 +9,10 @@ import ./plan { BadPlan }
 import ./report
 import ./session
 
+// How long after a signal the report is given up on. With a huge plan, the choice of the next
+// launch can take a while, and isn't interrupted. A second Ctrl-C doesn't wait.
+const time_to_stop = 2m
+
 type LaunchLimit = Int where it >= 1
 
 // Launches a program with every allowed pair of option values, and reports which pairs crash it.
@@ -34,7 +38,7 @@ fn run(options: Options) -> u8 {
   launcher = Launcher { plan: test_plan, plan_folder }
   (done, signal) = sockets.until_signal(
     [:int, :term, :hup],
-    15s,
+    time_to_stop,
     () => session.run(launcher, series, folder, options.max_launches),
   )
   text = report.full(test_plan.space, series, done)

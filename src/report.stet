@@ -15,28 +15,26 @@ pub fn preview(space: Space, cover: Cover) -> Text {
   allowed = space.allowed_pairs()
   launches = cover.launches.map(launch => launch_cells(space, launch))
   impossible = allowed.intersection(cover.impossible).map(pair => pair_row(space, pair, ""))
+  covered = allowed.size - impossible.size
   section("Launches", launches)
     + section("Ruled out by the forbidden pairs", impossible)
-    + "{launch_count(launches.size)} would cover {allowed.size - impossible.size} of "
+    + "{launch_count(launches.size)} would cover {covered.with_commas()} of "
     + "{pair_count(allowed.size)}.\n"
 }
 
 pub fn full(space: Space, cover: Cover, session: Session) -> Text {
   coverage = evidence.coverage(space, session.trials)
-  untested = coverage.untested.map(pair => {
-    pair_row(
-      space,
-      pair,
-      if cover.impossible.has(pair) { "ruled out by the forbidden pairs" } else { "not reached" },
-    )
-  })
-
+  untested = coverage.untested.map(pair => pair_row(space, pair, why_untested(cover, pair)))
   section("Launches", launch_rows(space, session))
     + section("Cleared", coverage.cleared.map(pair => pair_row(space, pair, "")))
     + section("Untested", untested)
     + section("Suspect", coverage.suspect.map(pair => pair_row(space, pair, "")))
     + findings(space, session.trials)
     + summary(coverage, session)
+}
+
+fn why_untested(cover: Cover, pair: Pair) -> Str {
+  if cover.impossible.has(pair) { "ruled out by the forbidden pairs" } else { "not reached" }
 }
 
 fn launch_rows(space: Space, session: Session) -> List<List<Text>> {
@@ -84,9 +82,8 @@ fn culprit_rows(space: Space, trials: [Trial], culprit: Culprit) -> List<List<Te
   count = trials.count(trial => trial.launch.has_all(culprit.combination))
   last = trials.find_last_where(trial => trial.launch.has_all(culprit.combination))
     else panic("a culprit has failed")
-  lines.push(
-    "  failed {count.with_noun("time", "times")}, last in launch {last + 1}: {trials[last].outcome.describe()}"
-  )
+  how = trials[last].outcome.describe()
+  lines.push("  failed {count.with_noun("time", "times")}, last in launch {last + 1}: {how}")
   lines.map(line => [line])
 }
 
@@ -95,9 +92,11 @@ fn summary(coverage: Coverage, session: Session) -> Text {
   passes = session.trials.count(trial => trial.passed())
   (cleared, suspect, untested) =
     (coverage.cleared.size, coverage.suspect.size, coverage.untested.size)
-  counts = "{launch_count(launches)}: {passes} passed, {launches - passes} failed.\n"
+  counts = "{launch_count(launches)}: "
+    + "{passes.with_commas()} passed, {(launches - passes).with_commas()} failed.\n"
     + "{pair_count(cleared + suspect + untested)}: "
-    + "{cleared} cleared, {suspect} suspect, {untested} untested.\n"
+    + "{cleared.with_commas()} cleared, {suspect.with_commas()} suspect, "
+    + "{untested.with_commas()} untested.\n"
   match session.end {
     :finished => counts
     :out_of_launches => "{counts}Stopped early, at the limit on launches.\n"
