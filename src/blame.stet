@@ -8,6 +8,12 @@ pub data Culprit { combination: List<Choice>, rivals: List<List<Choice>> }
 
 // The likeliest comes first. If nothing has passed, everything is equally to blame, so none is.
 pub fn culprits(trials: [Trial]) -> List<Culprit> {
+  // Nothing that was in a passing launch is blamed.
+  claim every culprit in result { not evidence.has_passed(trials, culprit.combination) }
+  claim every culprit in result {
+    every rival in culprit.rivals { not evidence.has_passed(trials, rival) }
+  }
+
   var found = List<Culprit>()
   if not trials.any(trial => trial.passed()) { return found }
 

@@ -11,9 +11,26 @@ const drafts_per_launch = 20
 pub data Cover { launches: List<Launch>, impossible: Set<Pair> }
 
 pub fn build(space: Space) -> Cover {
+  claim every launch in result.launches { space.allows(launch) }
+
+  // No pair is forgotten.
+  claim every pair: Pair {
+    if space.allows_pair(pair) {
+      result.impossible.has(pair) or result.launches.any(launch => launch.holds(pair))
+    }
+  }
+
   var cover = Cover { launches: [], impossible: Set() }
   var uncovered = space.allowed_pairs(), rng = random.new(1)
   while not uncovered.is_empty() {
+    invariant every pair: Pair {
+      if space.allows_pair(pair) {
+        uncovered.has(pair)
+          or cover.impossible.has(pair)
+          or cover.launches.any(launch => launch.holds(pair))
+      }
+    }
+
     wanted = uncovered.key_at(rng.below(uncovered.size))
     if best_launch(space, wanted, uncovered, edit rng) is some(launch) {
       uncovered.retain(pair => not launch.holds(pair))
@@ -29,6 +46,8 @@ pub fn build(space: Space) -> Cover {
 
 // Of several launches that hold `wanted`, returns the one that covers the most.
 fn best_launch(space: Space, wanted: Pair, uncovered: Set<Pair>, edit rng: Rng) -> Launch? {
+  claim if result is some(launch) { space.allows(launch) }
+
   var best: Launch? = none, most_covered = 0
   for _ in 0..drafts_per_launch {
     draft = try search.find_launch(space, wanted, edit rng, pair => {

@@ -15,12 +15,39 @@ pub fn status(trials: [Trial], pair: Pair) -> Status {
 }
 
 pub fn has_passed(trials: [Trial], combination: [Choice]) -> Bool {
+  claim result == any trial in trials {
+    trial.outcome.passed()
+      and every choice in combination { trial.launch.values.get(choice.option) == choice.value }
+  }
+
   trials.any(trial => trial.launch.has_all(combination) and trial.passed())
 }
 
 pub data Coverage { cleared: Set<Pair>, suspect: Set<Pair>, untested: Set<Pair> }
 
 pub fn coverage(space: Space, trials: [Trial]) -> Coverage {
+  // Every allowed pair is in just one of the lists, and no other pair is in any.
+  claim every pair: Pair {
+    [result.cleared.has(pair), result.suspect.has(pair), result.untested.has(pair)].count_of(true)
+      == if space.allows_pair(pair) { 1 } else { 0 }
+  }
+
+  // A pair is cleared by a launch that passed, and in no other way.
+  claim every pair: Pair {
+    result.cleared.has(pair)
+      == (space.allows_pair(pair)
+        and any trial in trials { trial.launch.holds(pair) and trial.outcome.passed() })
+  }
+
+  // No pair is suspected without a failure, and no failure is lost among the untested.
+  claim every pair in result.suspect {
+    any trial in trials { trial.launch.holds(pair) and not trial.outcome.passed() }
+  }
+
+  claim every pair in result.untested {
+    every trial in trials { not trial.launch.holds(pair) }
+  }
+
   pairs = space.allowed_pairs()
   Coverage {
     cleared: pairs.filter(pair => status(trials, pair) == :cleared),

@@ -37,6 +37,8 @@ type Inquiry { space: read Space, failures: List<Failure>, cases: Map<Pair, Case
 
 // Returns none once every suspect has had its chance.
 pub fn next_launch(space: Space, trials: [Trial]) -> Launch? {
+  claim if result is some(launch) { space.allows(launch) }
+
   inquiry = Inquiry.new(space, trials)
   suspects = inquiry.cases.keys().sorted_by(pair => inquiry.cases[pair].priority())
   var rng = random.new(1), confirmation: Launch? = none
@@ -106,6 +108,8 @@ fn Inquiry.is_worth_trying(self, suspect: Pair, launch: Launch) -> Bool {
 
 // Returns a launch with the suspect and as few others as can be found, if that's worth trying.
 fn Inquiry.isolate(self, suspect: Pair, edit rng: Rng) -> Launch? {
+  claim if result is some(launch) { @space.allows(launch) }
+
   earlier = @failures.map(failure => failure.launch).filter(launch => launch.holds(suspect))
   alone = search.find_launch(@space, suspect, edit rng, pair => {
     if pair != suspect and @cases.has(pair) { :avoid } else { @rate(pair, suspect, earlier) }
@@ -147,6 +151,8 @@ fn Inquiry.rate(self, pair: Pair, suspect: Pair, earlier: [Launch]) -> search.Ra
 
 // Changes the launch to hold more suspects, so that one pass can clear several.
 fn Inquiry.add_passengers(self, take launch: Launch, suspect: Pair, others: [Pair]) -> Launch {
+  claim if @space.allows(old launch) { @space.allows(result) }
+
   var count = @suspects_in(launch).size
   for other in others.first_items(passengers_tried) {
     fuller = launch.with_choice(other.first).with_choice(other.second)

@@ -23,6 +23,9 @@ pub data Launcher { plan: Plan, plan_folder: Text }
 // Makes `folder`, which mustn't exist yet. It gets the command, the output, and a folder `home`,
 // which is empty when the program starts in it.
 pub fn Launcher.run(self, launch: Launch, folder: Path) -> Outcome {
+  // No launch contains a forbidden pair.
+  proved require @plan.space.allows(launch)
+
   home: Path = "{folder}/home"
   file_details.make_folder(folder, 0o777, durable: false)
   file_details.make_folder(home, 0o777, durable: false)

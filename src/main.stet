@@ -9,6 +9,9 @@ import ./plan { BadPlan }
 import ./report
 import ./session
 
+// Nothing is started but through Launcher.run, which only takes an allowed launch.
+claim never uses programs except [Launcher.run]
+
 // How long after a signal the report is given up on. With a huge plan, the choice of the next
 // launch can take a while, and isn't interrupted. A second Ctrl-C doesn't wait.
 const time_to_stop = 2m

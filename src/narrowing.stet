@@ -6,6 +6,9 @@ import ./space { Choice, Launch, Space }
 
 // Returns none once every mystery has been looked into.
 pub fn next_launch(space: Space, trials: [Trial]) -> Launch? {
+  proved require every trial in trials { space.allows(trial.launch) }
+  claim if result is some(launch) { space.allows(launch) }
+
   launches = mysteries(trials)
   var solved = List<List<Choice>>()
   for at, mystery in launches {
@@ -45,6 +48,8 @@ fn differences(launch: Launch, other: Launch) -> List<Choice> {
 
 // Changes one option that hasn't been changed yet, in a way that brings in no suspect.
 fn untried_variation(space: Space, trials: [Trial], mystery: Launch) -> Launch? {
+  claim if result is some(launch) { space.allows(launch) }
+
   for current in mystery.choices() {
     variations = space.choices_of(current.option)
       .filter(choice => choice != current)

@@ -6,7 +6,13 @@ pub type Ending = exited(Int) | killed(Int) | stopped
 
 pub data Outcome { was_ready: Bool, ending: Ending }
 
-pub fn Outcome.passed(self) -> Bool { @was_ready and @ending is :exited(0) | :stopped }
+pub fn Outcome.passed(self) -> Bool {
+  // Neither a launch that never got ready nor one that crashed can pass.
+  claim if not @was_ready or @ending is :killed(_) { not result }
+  claim if @ending is :exited(code) and code != 0 { not result }
+
+  @was_ready and @ending is :exited(0) | :stopped
+}
 
 // Whether a signal comes from a fault in the program, and not from being stopped.
 pub fn is_crash(signal: Int) -> Bool {

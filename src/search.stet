@@ -17,6 +17,8 @@ type Progress = finished(List<Choice>) | dead_end(Set<Size>)
 
 // Returns none if every allowed launch with `wanted` has a pair to avoid. `rng` only breaks ties.
 pub fn find_launch(space: Space, wanted: Pair, edit rng: Rng, rate: fn(Pair) -> Rating) -> Launch? {
+  claim if result is some(launch) { space.allows(launch) and launch.holds(wanted) }
+
   var undecided = List<Undecided>()
   for option in 0..space.options.size {
     fixed = wanted.choices().filter(choice => choice.option == option)

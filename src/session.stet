@@ -28,6 +28,8 @@ pub fn make_run_folder(results: Path) -> Path {
 
 // It doesn't fail, since whatever ends it, the launches up to then are worth reporting.
 pub fn run(launcher: Launcher, cover: Cover, folder: Path, max_launches: Int?) -> Session {
+  proved require every launch in cover.launches { launcher.plan.space.allows(launch) }
+
   var trials = List<Trial>()
   while strategy.next_launch(launcher.plan.space, cover, trials) is some(launch) {
     if trials.size == max_launches { return Session { trials, end: :out_of_launches } }

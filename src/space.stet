@@ -28,7 +28,13 @@ pub fn Launch.has(self, choice: Choice) -> Bool {
   choice.option < @values.size and @values[choice.option] == choice.value
 }
 
-pub fn Launch.holds(self, pair: Pair) -> Bool { @has(pair.first) and @has(pair.second) }
+pub fn Launch.holds(self, pair: Pair) -> Bool {
+  claim result
+    == (@values.get(pair.first.option) == pair.first.value
+      and @values.get(pair.second.option) == pair.second.value)
+
+  @has(pair.first) and @has(pair.second)
+}
 
 pub fn Launch.has_all(self, choices: [Choice]) -> Bool { choices.all(choice => @has(choice)) }
 
@@ -60,22 +66,74 @@ pub fn Space.has(self, choice: Choice) -> Bool {
 }
 
 pub fn Space.allows(self, launch: Launch) -> Bool {
+  // An allowed launch has a value for every option, and never both values of a forbidden pair.
+  claim if result { launch.values.size == @options.size }
+  claim if result {
+    every pair in @forbidden {
+      launch.values.get(pair.first.option) != pair.first.value
+        or launch.values.get(pair.second.option) != pair.second.value
+    }
+  }
+
   launch.values.size == @options.size
     and launch.choices().all(choice => @has(choice))
     and not @forbidden.any(pair => launch.holds(pair))
 }
 
+pub spec fn Space.allows_pair(self, pair: Pair) -> Bool {
+  @has_both(pair) and not @forbidden.has(pair)
+}
+
+spec fn Space.has_both(self, pair: Pair) -> Bool { @has(pair.first) and @has(pair.second) }
+
 pub fn Space.allowed_pairs(self) -> Set<Pair> {
+  claim every pair: Pair { result.has(pair) == @allows_pair(pair) }
+
   var pairs = Set<Pair>()
   for one in 0..@options.size {
+    invariant every pair: Pair {
+      pairs.has(pair) == (@has_both(pair) and pair.first.option < one)
+    }
+
     for other in one + 1..@options.size {
-      for first in @choices_of(one) {
-        for second in @choices_of(other) { pairs.add(Pair { first, second }) }
+      invariant every pair: Pair {
+        pairs.has(pair)
+          == (@has_both(pair) and (pair.first.option, pair.second.option) < (one, other))
       }
+
+      pairs.add_all(@pairs_between(one, other))
     }
   }
 
   pairs.difference(@forbidden)
+}
+
+spec fn Space.is_between(self, pair: Pair, one: Int, other: Int) -> Bool {
+  @has_both(pair) and pair.first.option == one and pair.second.option == other
+}
+
+fn Space.pairs_between(self, one: Size, other: Size) -> Set<Pair> {
+  require one < other < @options.size
+  claim every pair: Pair { result.has(pair) == @is_between(pair, one, other) }
+
+  var pairs = Set<Pair>()
+  for row, first in @choices_of(one) {
+    invariant every pair: Pair {
+      pairs.has(pair) == (@is_between(pair, one, other) and pair.first.value < row)
+    }
+
+    for column, second in @choices_of(other) {
+      invariant every pair: Pair {
+        pairs.has(pair)
+          == (@is_between(pair, one, other)
+            and (pair.first.value, pair.second.value) < (row, column))
+      }
+
+      pairs.add(Pair { first, second })
+    }
+  }
+
+  pairs
 }
 
 // Spells the choices as a plan does, as in `language=ja save='in cloud'`.

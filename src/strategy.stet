@@ -7,6 +7,10 @@ import ./space { Launch, Space }
 
 // Returns none when there's nothing left to learn.
 pub fn next_launch(space: Space, cover: Cover, trials: [Trial]) -> Launch? {
+  proved require every launch in cover.launches { space.allows(launch) }
+  proved require every trial in trials { space.allows(trial.launch) }
+  claim if result is some(launch) { space.allows(launch) }
+
   if trials.size < cover.launches.size { return cover.launches[trials.size] }
   follow_up.next_launch(space, trials) else narrowing.next_launch(space, trials)
 }
