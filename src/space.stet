@@ -91,10 +91,6 @@ pub fn Space.allowed_pairs(self) -> Set<Pair> {
 
   var pairs = Set<Pair>()
   for one in 0..@options.size {
-    invariant every pair: Pair {
-      pairs.has(pair) == (@has_both(pair) and pair.first.option < one)
-    }
-
     for other in one + 1..@options.size {
       invariant every pair: Pair {
         pairs.has(pair)
