@@ -56,6 +56,12 @@ test "a plan that's missing or wrong is refused" {
   })
 }
 
+test "a limit of no launches is refused" {
+  with_tool(() => {
+    expect run_command("plan --max-launches 0").exit_code == 2 and Exec.calls.is_empty()
+  })
+}
+
 test "a game that always starts has every pair cleared" {
   with_tool(() => {
     result = run_command("plan")

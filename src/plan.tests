@@ -60,6 +60,7 @@ test mistake_in {
   `option c:d 1`       => "a name is made of ASCII letters, digits, _ and -, unlike c:d"
   `forbid a=0`         => "expected: forbid OPTION=VALUE OPTION=VALUE"
   `forbid a=0 b=0 b=1` => "expected: forbid OPTION=VALUE OPTION=VALUE"
+  `forbid a=0 b`       => "expected: forbid OPTION=VALUE OPTION=VALUE"
   `forbid a=0 a=1`     => "a pair needs two different options"
   `forbid a=0 c=1`     => "there's no option named c"
   `forbid a=0 b=2`     => "b has no value 2"
