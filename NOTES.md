@@ -15,3 +15,22 @@
 5. A launch passes only if it printed the ready message in time, and didn't crash.
 6. No launch affects the next: each has a fresh folder, and leaves no process behind.
 7. Nothing that was in a passing launch is blamed.
+
+## Other rules
+- Launches run one at a time, since games compete for the display and the GPU.
+- The same plan gives the same series, and the same results give the same follow-ups.
+- A suspect is retried until it has failed twice as a launch's only suspect, or three times if it
+  can't be launched without others. It gets more tries while they can isolate it further. One that
+  can't be launched without another that has failed alone isn't retried.
+- Follow-ups are tried even if nothing has passed. If none passes either, nothing is blamed.
+- A value that never passed is blamed in place of its pairs, which are still listed as suspect.
+- A failure whose pairs are all cleared is repeated. If it then passes, it's reported as unreliable,
+  and the exit code is still 1. If not, its options are changed one at a time to find the three or
+  more values that matter.
+- A launch is stopped with SIGTERM, and SIGKILL two seconds later. How it then ends doesn't count,
+  unless it's by a fault such as SIGSEGV or SIGABRT, which is a crash.
+- A launch that's interrupted, or whose program can't be started, ends the run and counts neither
+  for nor against its pairs. After a signal, the runner reports and then ends by that signal.
+- A launch has no input. It inherits the runner's variables, but the XDG folders for settings, data,
+  state and caches are inside its fresh folder, `TERM` is `dumb`, and `XAUTHORITY` still leads to the
+  user's own file. An `env` line overrides any of these. The system's temporary folder is shared.
