@@ -1,0 +1,247 @@
+// These draw a plan's text and a game, run the real main on them, and judge only what a user could
+// see: the words that the game was given, the report and the exit code. They share no code with the
+// tool, so a position that's turned into the wrong name can't fool both.
+import exec { Script, ScriptStep }
+import server/scenarios { read_file, run_command }
+import ./main
+
+// Each value as a plan spells it, as the game should get it, and as the report should print it.
+table Value | written: Str | given: Str | printed: Str {
+  on        | "on"         | "on"       | "on"
+  longer    | "only"       | "only"     | "only"
+  capital   | "ON"         | "ON"       | "ON"
+  spaced    | `"in cloud"` | "in cloud" | "'in cloud'"
+  empty     | "''"         | ""         | "''"
+  equals    | "save=on"    | "save=on"  | "'save=on'"
+  gap       | `{save}`     | `{save}`   | `'{save}'`
+  sharp     | "C#"         | "C#"       | "'C#'"
+  wide      | "日本語"     | "日本語"   | "'日本語'"
+}
+
+// These aren't in alphabetical order, and one begins another.
+const names: List<Text> = ["save", "language", "save_slot", "FX"]
+
+data Setting { name: Text, value: Value }
+
+fn Setting.written(self) -> Text { "{@name}={@value.written}" }
+fn Setting.given(self) -> Text { "{@name}={@value.given}" }
+
+fn printed(settings: [Setting]) -> Text {
+  settings.map(each => "{each.name}={each.value.printed}").join(" ")
+}
+
+data DrawnOption { values: List<Value>, is_variable: Bool } where 1 <= values.size <= 3
+data DrawnPair { pick: u8, is_reversed: Bool }
+
+data DrawnPlan { options: List<DrawnOption>, forbidden: List<DrawnPair>, forbids_first: Bool }
+  where 2 <= options.size <= 4, forbidden.size <= 5
+
+fn DrawnPlan.settings(self, option: Int) -> List<Setting> {
+  Set.of(@options[option].values).map(value => Setting { name: names[option], value })
+}
+
+fn DrawnPlan.pairs(self) -> List<List<Setting>> {
+  var pairs = List<List<Setting>>()
+  for one in 0..@options.size {
+    for other in one + 1..@options.size {
+      for first in @settings(one) {
+        for second in @settings(other) { pairs.push([first, second]) }
+      }
+    }
+  }
+
+  pairs
+}
+
+fn DrawnPlan.pair(self, pick: u8) -> List<Setting> { @pairs()[Int(pick) % @pairs().size] }
+
+fn holds(launch: [Setting], pair: [Setting]) -> Bool { pair.all(each => launch.has(each)) }
+
+fn DrawnPlan.keep_allowed(self, rows: [List<Setting>]) -> List<List<Setting>> {
+  forbidden = @forbidden.map(each => @pair(each.pick))
+  rows.filter(row => not forbidden.any(pair => holds(row, pair)))
+}
+
+fn DrawnPlan.allowed_launches(self) -> List<List<Setting>> {
+  var rows: List<List<Setting>> = [[]]
+  for option in 0..@options.size {
+    rows = rows.flat_map(row => @settings(option).map(setting => row + [setting]))
+  }
+
+  @keep_allowed(rows)
+}
+
+// The game gets each option as NAME=VALUE, in an argument or in a variable.
+fn DrawnPlan.text(self) -> Text {
+  var command = "run game", options = "", forbids = ""
+  for at, option in @options {
+    name = names[at]
+    options.add("option {name} {@settings(at).map(each => each.value.written).join(" ")}\n")
+    word = "{name}=\{{name}}"
+    if option.is_variable { options.add("env {word}\n") } else { command.add(" {word}") }
+  }
+
+  for drawn in @forbidden {
+    var words = @pair(drawn.pick).map(each => each.written())
+    if drawn.is_reversed { words.reverse() }
+    forbids.add("forbid {words.join(" ")}\n")
+  }
+
+  "{command}\nready up\n" + if @forbids_first { forbids + options } else { options + forbids }
+}
+
+table Act       | is_ready: Bool | lasts: Duration | code: Int | verdict: Str {
+  plays         | true           | 1h              | 0         | "passed"
+  quits         | true           | 0s              | 0         | "passed"
+  crashes       | false          | 0s              | 1         | "exited with 1 before it was ready"
+  crashes_later | true           | 500ms           | 3         | "exited with 3 after it was ready"
+  gives_up      | false          | 0s              | 0         | "exited with 0 before it was ready"
+  hangs         | false          | 1h              | 0         | "not ready in time"
+}
+
+fn Act.script(self) -> Script {
+  output: ScriptStep = :stdout(if @is_ready { "up\n" } else { "loading\n" })
+  Script { steps: [output, :sleep(@lasts)], code: @code }
+}
+
+// Its first launches go as `opening` says. A later one crashes if a bad pair is in its arguments.
+data Game { opening: List<Act>, bad_pairs: List<u8> } where opening.size <= 4, bad_pairs.size <= 2
+
+fn Game.bugs(self, plan: DrawnPlan) -> List<List<Text>> {
+  @bad_pairs.map(pick => plan.pair(pick).map(each => each.given()))
+}
+
+fn Game.install(self, plan: DrawnPlan) {
+  Exec.register("game", Act.plays.script())
+  for bug in @bugs(plan) { Exec.register("game", Act.crashes.script(), bug) }
+  for act in @opening { Exec.register_once("game", act.script()) }
+}
+
+// One launch, as the game saw it.
+data Received { settings: List<Setting>, act: Act }
+
+fn Received.passed(self) -> Bool { @act.verdict == "passed" }
+
+fn Game.received(self, plan: DrawnPlan, at: Int) -> Received {
+  arguments = Exec.calls[at]
+  words = arguments + Exec.start_settings[at].env.map(each => "{each.name}={each.value}")
+  settings = List.filled_by(plan.options.size, option => {
+    given = plan.settings(option).filter(each => words.has(each.given()))
+    expect given.size == 1
+    given[0]
+  })
+
+  has_bug = @bugs(plan).any(bug => bug.all(word => arguments.has(word)))
+  Received { settings, act: @opening.get(at) else if has_bug { :crashes } else { :plays } }
+}
+
+// The rows under a heading, without the spaces that line up their columns.
+fn rows_under(heading: Str, report: Str) -> List<Text> {
+  var rows = List<Text>(), is_inside = false
+  for line in report.lines() {
+    if not line.starts_with(" ") {
+      is_inside = line == "{heading}:"
+    } else if is_inside {
+      rows.push(line.words().list().join(" "))
+    }
+  }
+
+  rows
+}
+
+fn check_pairs(plan: DrawnPlan, launches: [Received], is_finished: Bool, report: Str) {
+  pairs = plan.keep_allowed(plan.pairs())
+  allowed = plan.allowed_launches()
+  var cleared = List<Text>(), suspect = List<Text>(), untested = List<Text>()
+  for pair in pairs {
+    tries = launches.filter(launch => holds(launch.settings, pair))
+    if tries.any(launch => launch.passed()) {
+      cleared.push(printed(pair))
+    } else if not tries.is_empty() {
+      suspect.push(printed(pair))
+    } else if allowed.any(launch => holds(launch, pair)) {
+      expect not is_finished
+      untested.push("{printed(pair)} not reached")
+    } else {
+      untested.push("{printed(pair)} ruled out by the forbidden pairs")
+    }
+  }
+
+  expect rows_under("Cleared", report).sorted() == cleared.sorted()
+  expect rows_under("Suspect", report).sorted() == suspect.sorted()
+  expect rows_under("Untested", report).sorted() == untested.sorted()
+  expect report.lines().has(
+    "{pairs.size.with_noun("allowed pair", "allowed pairs")}: "
+      + "{cleared.size} cleared, {suspect.size} suspect, {untested.size} untested."
+  )
+}
+
+// Whether a row of the report names some of this launch's values, and nothing else.
+fn Received.is_named_by(self, row: Str) -> Bool {
+  printed(@settings.filter(each => " {row} ".contains(" {printed([each])} "))) == row
+}
+
+fn check_blame(launches: [Received], report: Str) {
+  var culprits = List<Text>()
+  for row in rows_under("Most likely responsible", report) {
+    if row.starts_with("failed ") {
+      culprit = culprits[culprits.size - 1]
+      times = launches.count(launch => launch.is_named_by(culprit)).with_noun("time", "times")
+      last = launches.find_last_where(launch => launch.is_named_by(culprit)) else panic("it ran")
+      expect row == "failed {times}, last in launch {last + 1}: {launches[last].act.verdict}"
+    } else if row.has('=') {
+      named = launches.filter(launch => launch.is_named_by(row.trim_prefix("or ")))
+      expect not named.is_empty() and not named.any(launch => launch.passed())
+      if not row.starts_with("or ") { culprits.push(row) }
+    }
+  }
+
+  var flukes = List<Text>()
+  for at, launch in launches {
+    if launch.passed() { continue }
+    if launches.find_where(each => each.settings == launch.settings and each.passed())
+        is some(twin) {
+      flukes.push("launch {at + 1} failed, but launch {twin + 1} passed with the same values")
+    } else {
+      expect culprits.any(row => launch.is_named_by(row)) == launches.any(each => each.passed())
+    }
+  }
+
+  expect rows_under("Unreliable", report) == flukes
+}
+
+type Limit = Int where 1 <= it <= 12
+
+fn check_run(plan: DrawnPlan, game: Game, limit: Limit?) {
+  scenarios.run(main.main, autostart: false, files: [("plan", plan.text())], () => {
+    game.install(plan)
+    result = run_command(if limit is some(most) { "plan --max-launches {most}" } else { "plan" })
+    report = result.stdout
+    expect read_file("launches/run-1/report.txt") == report
+
+    launches = List.filled_by(Exec.calls.size, at => game.received(plan, at))
+    allowed = plan.allowed_launches()
+    expect launches.all(launch => allowed.has(launch.settings))
+    expect rows_under("Launches", report) == List.filled_by(launches.size, at => {
+      "{at + 1} {printed(launches[at].settings)} {launches[at].act.verdict}"
+    })
+
+    is_finished = not report.contains("Stopped early, at the limit")
+    expect launches.size <= (limit else launches.size) and (is_finished or launches.size == limit)
+    check_pairs(plan, launches, is_finished, report)
+    check_blame(launches, report)
+
+    has_failure = launches.any(launch => not launch.passed())
+    expect result.exit_code == if has_failure { 1 } else if is_finished { 0 } else { 3 }
+  })
+}
+
+with scenarios
+
+test "the game gets only allowed launches, and the report tells how they went" (
+  plan: DrawnPlan,
+  game: Game,
+  limit: Limit?,
+) {
+  check_run(plan, game, limit)
+}
