@@ -27,6 +27,7 @@
 - A failure whose pairs are all cleared is repeated. If it then passes, it's reported as unreliable,
   and the exit code is still 1. If not, its options are changed one at a time to find the three or
   more values that matter.
+- A value with a control character is printed as a plan could spell it, such as `$'\x0a'`.
 - A launch is stopped with SIGTERM, and SIGKILL two seconds later. How it then ends doesn't count,
   unless it's by a fault such as SIGSEGV or SIGABRT, which is a crash.
 - A launch that's interrupted, or whose program can't be started, ends the run and counts neither

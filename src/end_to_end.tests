@@ -16,6 +16,8 @@ table Value | written: Str | given: Str | printed: Str {
   gap       | `{save}`     | `{save}`   | `'{save}'`
   sharp     | "C#"         | "C#"       | "'C#'"
   wide      | "日本語"     | "日本語"   | "'日本語'"
+  newline   | `$'\n'`      | "\n"       | `$'\x0a'`
+  enter     | `$'\r'`      | "\r"       | `$'\x0d'`
 }
 
 // These aren't in alphabetical order, and one begins another.

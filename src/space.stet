@@ -137,7 +137,23 @@ pub fn Space.describe(self, choices: [Choice]) -> Text {
   choices
     .map(choice => {
       option = @options[choice.option]
-      "{option.name}={shlex.quote(option.values[choice.value])}"
+      "{option.name}={spell(option.values[choice.value])}"
     })
     .join(" ")
+}
+
+// A table shows every control character as the same mark, which would make two values look like
+// one. So those are escaped, in a way that a plan can read back.
+fn spell(value: Str) -> Text {
+  if not value.chars.any(c => c.is_unsafe_to_print()) { return shlex.quote(value) }
+  var escaped = ""
+  for c in value.chars {
+    if c.is_unsafe_to_print() or c is '\'' | '\\' {
+      for byte in "{c}".bytes { escaped.add("\\x{byte.hex(2)}") }
+    } else {
+      escaped.push_char(c)
+    }
+  }
+
+  "$'{escaped}'"
 }

@@ -1,3 +1,4 @@
+import unicode
 import ./examples { SmallSpace, choice, every_allowed_launch, launch, pair, space_of }
 
 test "a pair is the same whichever way round it's given" { expect pair("b1 a0") == pair("a0 b1") }
@@ -28,4 +29,16 @@ test "a value is quoted if it needs to be" {
   var space = space_of([1, 1])
   space.options[1].values = ["in cloud"]
   expect space.describe([choice("a0"), choice("b0")]) == "a=0 b='in cloud'"
+}
+
+test spell {
+  "\n"      => `$'\x0a'`
+  "\r"      => `$'\x0d'`
+  "it's\t1" => `$'it\x27s\x091'`
+}
+
+test "a value reads back from a table, so no two look the same" (start: Text, end: Text) {
+  value = start + each("", "\t", "\\\n", "\u{85}", "\u{200e}", "\u{61c}", "\u{202e}") + end
+  if value.has(0) { return }  // A plan with a NUL is refused.
+  expect shlex.split(unicode.format_table([[spell(value)]], [])) == [value]
 }
