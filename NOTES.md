@@ -5,6 +5,7 @@
   launch is watched for a little longer, and is then stopped. Should it have to exit cleanly too?
 - Forbidden pairs can leave an allowed pair with no launch that could hold it. Such a pair is listed
   as untested, with that reason, and doesn't make the run fail. Should the plan be refused instead?
+  If they rule out every launch, the exit code is 2, since the program was never tried.
 
 ## Rules that must always hold
 1. No launch contains a forbidden pair.

@@ -212,6 +212,13 @@ fn check_blame(launches: [Received], report: Str) {
   expect rows_under("Unreliable", report) == flukes
 }
 
+table expected_code(can_launch: Bool, has_failure: Bool, is_finished: Bool) -> Int {
+  false | _     | _     => 2
+  true  | true  | _     => 1
+  true  | false | false => 3
+  true  | false | true  => 0
+}
+
 type Limit = Int where 1 <= it <= 12
 
 fn check_run(plan: DrawnPlan, game: Game, limit: Limit?) {
@@ -234,7 +241,7 @@ fn check_run(plan: DrawnPlan, game: Game, limit: Limit?) {
     check_blame(launches, report)
 
     has_failure = launches.any(launch => not launch.passed())
-    expect result.exit_code == if has_failure { 1 } else if is_finished { 0 } else { 3 }
+    expect result.exit_code == expected_code(not allowed.is_empty(), has_failure, is_finished)
   })
 }
 

@@ -83,6 +83,18 @@ test "a pair that no launch could hold is untested, and doesn't fail the run" {
   })
 }
 
+test "a plan that allows no launch at all doesn't pass" {
+  with_tool(() => {
+    one_language = game_plan.replace("en ja", "ja")
+    write_file("plan", "{one_language}\nforbid language=ja subtitles=on")
+    result = run_command("plan")
+    expect result.exit_code == 2 and Exec.calls.is_empty()
+    expect result.stdout.ends_with(
+      "0 suspect, 6 untested.\nStopped early: the forbidden pairs rule out every launch\n"
+    )
+  })
+}
+
 test "a follow-up clears the pair that only shared a launch with the crash" {
   with_tool(() => {
     crash_with(["ja", "cloud"])

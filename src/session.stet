@@ -50,6 +50,11 @@ pub fn run(launcher: Launcher, cover: Cover, folder: Path, max_launches: Int?) -
     trials.push(Trial { launch, outcome })
   }
 
+  // A program that was never started mustn't seem to have passed.
+  if trials.is_empty() {
+    return Session { trials, end: :broke("the forbidden pairs rule out every launch") }
+  }
+
   Session { trials, end: :finished }
 }
 
