@@ -82,8 +82,19 @@ fn Launcher.variables(self, launch: Launch, folders: Folders) -> Map<Text, Text>
 // A script with which someone can repeat the launch by hand.
 fn as_script(home: Str, variables: Map<Text, Text>, words: [Text]) -> Text {
   var script = "cd {shlex.quote(home)} || exit\n"
-  for name, value in variables { script.add("export {name}={shlex.quote(value)}\n") }
-  script + "exec {words.map(word => shlex.quote(word)).join(" ")}\n"
+  var unexported = ""
+  for name, value in variables {
+    assignment = "{name}={shlex.quote(value)}"
+    is_shell_name = not name.has('-') and not name[0].is_digit()
+    if is_shell_name {
+      script.add("export {assignment}\n")
+    } else {
+      unexported.add("{assignment} ")
+    }
+  }
+
+  prefix = if unexported.is_empty() { "" } else { "env -- {unexported}" }
+  script + "exec {prefix}{words.map(word => shlex.quote(word)).join(" ")}\n"
 }
 
 fn start_options(home: Path, variables: Map<Text, Text>) -> exec.Start {

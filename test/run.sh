@@ -27,6 +27,13 @@ echo 'The saved command repeats a launch.'
 find launches/run-1/1/home -mindepth 1 -delete
 expect_exit 0 sh launches/run-1/1/command.sh
 
+echo "It also sets the variables whose names a shell can't export."
+printf '%s\n' 'run printenv save-mode 3D' 'env save-mode={a}' 'env 3D={b}' 'ready cloud' \
+  "option a 'in cloud'" 'option b on' > plan
+expect_exit 0 "$PROGRAM" plan --out names
+expect_exit 0 sh names/run-1/1/command.sh
+diff names/run-1/1/output.log out
+
 echo "A message is seen even if the program's C library would buffer it in a pipe."
 one_launch '{ echo up; sleep 100; } | grep up' 'watch 0s'
 expect_exit 0 "$PROGRAM" plan
