@@ -20,9 +20,15 @@ pub fn build(space: Space) -> Cover {
     }
   }
 
+  // A pair is only set aside if no allowed launch holds it.
+  claim every pair in result.impossible { not space.can_launch(pair) }
+
+  claim terminates
+
   var cover = Cover { launches: [], impossible: Set() }
   var uncovered = space.allowed_pairs(), rng = random.new(1)
   while not uncovered.is_empty() {
+    decreases uncovered.size
     invariant every pair: Pair {
       if space.allows_pair(pair) {
         uncovered.has(pair)
@@ -46,10 +52,13 @@ pub fn build(space: Space) -> Cover {
 
 // Of several launches that hold `wanted`, returns the one that covers the most.
 fn best_launch(space: Space, wanted: Pair, uncovered: Set<Pair>, edit rng: Rng) -> Launch? {
-  claim if result is some(launch) { space.allows(launch) }
+  claim if result is some(launch) { space.allows(launch) and launch.holds(wanted) }
+  claim if result is none and uncovered.has(wanted) { not space.can_launch(wanted) }
 
   var best: Launch? = none, most_covered = 0
-  for _ in 0..drafts_per_launch {
+  for drafted in 0..drafts_per_launch {
+    invariant if best is none and uncovered.has(wanted) { drafted == 0 and most_covered == 0 }
+
     draft = try search.find_launch(space, wanted, edit rng, pair => {
       :worth(if uncovered.has(pair) { 1 } else { 0 })
     })

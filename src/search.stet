@@ -15,16 +15,56 @@ type Undecided { option: Size, candidates: List<Candidate>, narrowed_by: Set<Siz
 // A dead end names the options whose values led to it.
 type Progress = finished(List<Choice>) | dead_end(Set<Size>)
 
+pub spec fn has_pair_to_avoid(launch: Launch, rate: fn(Pair) -> Rating) -> Bool {
+  any pair: Pair { launch.holds(pair) and rate(pair) is :avoid }
+}
+
+spec fn Undecided.admits(self, launch: Launch) -> Bool {
+  any candidate in @candidates { launch.has(candidate.choice) }
+}
+
+spec fn Undecided.has_own_candidates(self) -> Bool {
+  every candidate in @candidates { candidate.choice.option == @option }
+}
+
+// Only options that have been decided have narrowed any.
+spec fn is_consistent(undecided: [Undecided]) -> Bool {
+  undecided.all_distinct(each => each.option) and every each in undecided {
+    each.has_own_candidates()
+      and every other in undecided { not each.narrowed_by.has(other.option) }
+  }
+}
+
+// The option has lost the launch's value, and none but `causes` had a part in that.
+spec fn Undecided.shuts_out(self, launch: Launch, causes: Set<Size>) -> Bool {
+  not @admits(launch) and every option: Size {
+    if @narrowed_by.has(option) { causes.has(option) }
+  }
+}
+
 // Returns none if every allowed launch with `wanted` has a pair to avoid. `rng` only breaks ties.
 pub fn find_launch(space: Space, wanted: Pair, edit rng: Rng, rate: fn(Pair) -> Rating) -> Launch? {
   claim if result is some(launch) { space.allows(launch) and launch.holds(wanted) }
+  claim if result is none {
+    every launch: Launch {
+      if space.allows(launch) and launch.holds(wanted) { has_pair_to_avoid(launch, rate) }
+    }
+  }
 
   var undecided = List<Undecided>()
   for option in 0..space.options.size {
-    fixed = wanted.choices().filter(choice => choice.option == option)
-    var choices = if fixed.is_empty() { space.choices_of(option) } else { fixed }
-    rng.shuffle(edit choices)
-    undecided.push(Undecided { option, candidates: choices.map(choice => Candidate { choice }) })
+    invariant undecided.size == option
+    invariant every at, each in undecided {
+      each.option == at and each.narrowed_by.is_empty() and each.has_own_candidates()
+    }
+
+    invariant every launch: Launch {
+      if space.allows(launch) and launch.holds(wanted) {
+        every each in undecided { each.admits(launch) }
+      }
+    }
+
+    undecided.push(Undecided.new(space, option, wanted, edit rng))
   }
 
   rng.shuffle(edit undecided)
@@ -35,12 +75,51 @@ pub fn find_launch(space: Space, wanted: Pair, edit rng: Rng, rate: fn(Pair) -> 
   launch
 }
 
+fn Undecided.new(space: Space, option: Size, wanted: Pair, edit rng: Rng) -> Undecided {
+  claim result.option == option and result.narrowed_by.is_empty() and result.has_own_candidates()
+  claim every launch: Launch {
+    if space.allows(launch) and launch.holds(wanted) { result.admits(launch) }
+  }
+
+  fixed = wanted.choices().filter(choice => choice.option == option)
+  var choices = if fixed.is_empty() { space.choices_of(option) } else { fixed }
+  prove every launch: Launch {
+    if space.allows(launch) and launch.holds(wanted) {
+      launch.has(choices[min(launch.values[option], choices.size - 1)])
+    }
+  }
+
+  rng.shuffle(edit choices)
+  Undecided { option, candidates: choices.map(choice => Candidate { choice }) }
+}
+
 // Gives a value to the option that has the fewest left, and then to the others.
 fn decide(take undecided: List<Undecided>, rate: fn(Pair) -> Rating) -> Progress {
+  proved require is_consistent(undecided)
+  decreases undecided.size
+  claim if result is :dead_end(causes) {
+    every launch: Launch {
+      has_pair_to_avoid(launch, rate)
+        or any each in old undecided { each.shuts_out(launch, causes) }
+    }
+  }
+
   at = undecided.find_min_by(each => each.candidates.size) else return :finished([])
   next = undecided.remove(at)
   var causes = copy next.narrowed_by
-  for candidate in next.candidates.sorted_by(each => -each.worth) {
+  spec first_causes = causes
+  candidates = next.candidates.sorted_by(each => -each.worth)
+  for tried, candidate in candidates {
+    invariant every option: Size {
+      if first_causes.has(option) { causes.has(option) }
+    }
+
+    invariant every launch: Launch {
+      if any each in candidates[..tried] { launch.has(each.choice) } {
+        has_pair_to_avoid(launch, rate) or any each in undecided { each.shuts_out(launch, causes) }
+      }
+    }
+
     match decide(undecided.map(other => other.after(candidate.choice, rate)), rate) {
       :finished(choices) => return :finished(choices + [candidate.choice])
       :dead_end(later_causes) => {
@@ -58,6 +137,19 @@ fn decide(take undecided: List<Undecided>, rate: fn(Pair) -> Rating) -> Progress
 
 // What's left for this option once another has been given a value.
 fn Undecided.after(self, chosen: Choice, rate: fn(Pair) -> Rating) -> Undecided {
+  proved require @has_own_candidates() and chosen.option != @option
+  claim result.option == @option and result.has_own_candidates()
+  claim every option: Size {
+    if option != chosen.option { result.narrowed_by.has(option) == @narrowed_by.has(option) }
+  }
+
+  claim every launch: Launch {
+    if @admits(launch) and not result.admits(launch) {
+      result.narrowed_by.has(chosen.option)
+        and (not launch.has(chosen) or has_pair_to_avoid(launch, rate))
+    }
+  }
+
   var left = Undecided { option: @option, candidates: [], narrowed_by: @narrowed_by }
   for candidate in @candidates {
     match rate(Pair.of(chosen, candidate.choice)) {

@@ -48,16 +48,30 @@ pub fn Launch.choices(self) -> List<Choice> {
 }
 
 pub fn Launch.pairs(self) -> List<Pair> {
+  claim every pair: Pair { result.has(pair) == @holds(pair) }
+
   choices = @choices()
   var pairs = List<Pair>()
   for at, first in choices {
-    for second in choices[at + 1..] { pairs.push(Pair { first, second }) }
+    invariant every pair: Pair { pairs.has(pair) == (@holds(pair) and pair.first.option < at) }
+
+    for done, second in choices[at + 1..] {
+      invariant every pair: Pair {
+        pairs.has(pair)
+          == (@holds(pair) and (pair.first.option, pair.second.option) <= (at, at + done))
+      }
+
+      pairs.push(Pair { first, second })
+    }
   }
 
   pairs
 }
 
 pub fn Space.choices_of(self, option: Size) -> List<Choice> {
+  claim result.size == @options[option].values.size
+  claim every value, choice in result { choice.option == option and choice.value == value }
+
   List.filled_by(@options[option].values.size, value => Choice { option, value })
 }
 
@@ -75,9 +89,19 @@ pub fn Space.allows(self, launch: Launch) -> Bool {
     }
   }
 
+  // Nothing else keeps a launch from being allowed.
+  claim result
+    == (launch.values.size == @options.size
+      and every option, value in launch.values { value < @options[option].values.size }
+      and every pair in @forbidden { not launch.holds(pair) })
+
   launch.values.size == @options.size
     and launch.choices().all(choice => @has(choice))
     and not @forbidden.any(pair => launch.holds(pair))
+}
+
+pub spec fn Space.can_launch(self, pair: Pair) -> Bool {
+  any launch: Launch { @allows(launch) and launch.holds(pair) }
 }
 
 pub spec fn Space.allows_pair(self, pair: Pair) -> Bool {
