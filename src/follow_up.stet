@@ -31,7 +31,7 @@ const risk_without_strikes = 0.1
 
 // The case against one suspect. A strike is a failure that can't be explained without it, and
 // `fewest_suspects` is the number of suspects in the most telling of those.
-type Case { strikes: Int = 0, strikes_alone: Int = 0, fewest_suspects: Int? = none }
+type Case { strikes: Size = 0, strikes_alone: Size = 0, fewest_suspects: Int? = none }
 
 type Inquiry { space: read Space, failures: List<Failure>, cases: Map<Pair, Case> }
 

@@ -1,5 +1,7 @@
 // Finds an allowed launch that holds a given pair. It's greedy, but it backtracks when forbidden
 // pairs lead it into a dead end, so it finds a launch whenever there is one.
+part proofs/search
+
 import random { Rng }
 import ./space { Choice, Launch, Pair, Space }
 
@@ -19,32 +21,11 @@ pub spec fn has_pair_to_avoid(launch: Launch, rate: fn(Pair) -> Rating) -> Bool 
   any pair: Pair { launch.holds(pair) and rate(pair) is :avoid }
 }
 
-spec fn Undecided.admits(self, launch: Launch) -> Bool {
-  any candidate in @candidates { launch.has(candidate.choice) }
-}
-
-spec fn Undecided.has_own_candidates(self) -> Bool {
-  every candidate in @candidates { candidate.choice.option == @option }
-}
-
-// Only options that have been decided have narrowed any.
-spec fn is_consistent(undecided: [Undecided]) -> Bool {
-  undecided.all_distinct(each => each.option) and every each in undecided {
-    each.has_own_candidates()
-      and every other in undecided { not each.narrowed_by.has(other.option) }
-  }
-}
-
-// The option has lost the launch's value, and none but `causes` had a part in that.
-spec fn Undecided.shuts_out(self, launch: Launch, causes: Set<Size>) -> Bool {
-  not @admits(launch) and every option: Size {
-    if @narrowed_by.has(option) { causes.has(option) }
-  }
-}
-
 // Returns none if every allowed launch with `wanted` has a pair to avoid. `rng` only breaks ties.
 pub fn find_launch(space: Space, wanted: Pair, edit rng: Rng, rate: fn(Pair) -> Rating) -> Launch? {
+  require space.has(wanted.first) and space.has(wanted.second)
   claim if result is some(launch) { space.allows(launch) and launch.holds(wanted) }
+  claim if result is some(launch) { not has_pair_to_avoid(launch, rate) }
   claim if result is none {
     every launch: Launch {
       if space.allows(launch) and launch.holds(wanted) { has_pair_to_avoid(launch, rate) }
@@ -55,7 +36,10 @@ pub fn find_launch(space: Space, wanted: Pair, edit rng: Rng, rate: fn(Pair) -> 
   for option in 0..space.options.size {
     invariant undecided.size == option
     invariant every at, each in undecided {
-      each.option == at and each.narrowed_by.is_empty() and each.has_own_candidates()
+      each.option == at
+        and each.offers_only(space, wanted)
+        and each.narrowed_by.is_empty()
+        and each.has_own_candidates()
     }
 
     invariant every launch: Launch {
@@ -67,15 +51,55 @@ pub fn find_launch(space: Space, wanted: Pair, edit rng: Rng, rate: fn(Pair) -> 
     undecided.push(Undecided.new(space, option, wanted, edit rng))
   }
 
+  spec in_order = undecided
   rng.shuffle(edit undecided)
   progress = decide(undecided, pair => if space.forbidden.has(pair) { :avoid } else { rate(pair) })
   :finished(choices) = progress else return none
-  launch = Launch { values: choices.sorted_by(each => each.option).map(each => each.value) }
-  if not space.allows(launch) or not launch.holds(wanted) { panic("the search broke a rule") }
+  launch = launch_of(choices)
+  prove every choice in choices { is_open_to(choice, space, wanted) }
+  prove every option in 0..space.options.size {
+    any choice in choices { choice.option == option }
+  } by {
+    prove in_order[option].option == option
+  }
+
+  prove every option, value in launch.values { choices.has(Choice { option, value }) }
+  prove every choice: Choice {
+    if launch.has(choice) { choices.has(choice) }
+  }
+
+  prove every option, value in launch.values { is_open_to(Choice { option, value }, space, wanted) }
+  prove every pair: Pair {
+    if launch.holds(pair) { not space.forbidden.has(pair) and rate(pair) is not :avoid }
+  }
+
   launch
 }
 
+fn launch_of(choices: [Choice]) -> Launch {
+  proved require every choice in choices { choice.option < choices.size }
+  claim result.values.size == choices.size
+  claim every choice in choices {
+    any each in choices { each.option == choice.option and result.has(each) }
+  }
+
+  var values = List.filled(choices.size, Size(0))
+  for at, choice in choices {
+    invariant every done in choices[..at] {
+      any each in choices {
+        each.option == done.option and values[each.option] == each.value
+      }
+    }
+
+    values[choice.option] = choice.value
+  }
+
+  Launch { values }
+}
+
 fn Undecided.new(space: Space, option: Size, wanted: Pair, edit rng: Rng) -> Undecided {
+  proved require space.has(wanted.first) and space.has(wanted.second)
+  claim result.offers_only(space, wanted)
   claim result.option == option and result.narrowed_by.is_empty() and result.has_own_candidates()
   claim every launch: Launch {
     if space.allows(launch) and launch.holds(wanted) { result.admits(launch) }
@@ -97,6 +121,25 @@ fn Undecided.new(space: Space, option: Size, wanted: Pair, edit rng: Rng) -> Und
 fn decide(take undecided: List<Undecided>, rate: fn(Pair) -> Rating) -> Progress {
   proved require is_consistent(undecided)
   decreases undecided.size
+  claim if result is :finished(choices) { choices.size == old undecided.size }
+  claim if result is :finished(choices) {
+    every choice in choices {
+      any each in old undecided { each.offers(choice) }
+    }
+  }
+
+  claim if result is :finished(choices) {
+    every each in old undecided {
+      any choice in choices { choice.option == each.option }
+    }
+  }
+
+  claim if result is :finished(choices) {
+    every pair: Pair {
+      if choices.has(pair.first) and choices.has(pair.second) { rate(pair) is not :avoid }
+    }
+  }
+
   claim if result is :dead_end(causes) {
     every launch: Launch {
       has_pair_to_avoid(launch, rate)
@@ -121,7 +164,14 @@ fn decide(take undecided: List<Undecided>, rate: fn(Pair) -> Rating) -> Progress
     }
 
     match decide(undecided.map(other => other.after(candidate.choice, rate)), rate) {
-      :finished(choices) => return :finished(choices + [candidate.choice])
+      :finished(choices) => {
+        prove every choice in choices {
+          choice.option != candidate.choice.option
+            and rate(Pair.of(candidate.choice, choice)) is not :avoid
+        }
+
+        return :finished(choices + [candidate.choice])
+      }
       :dead_end(later_causes) => {
         // If this option had no part in it, its other values would meet the same dead end. Trying
         // them anyway would take time that's exponential in the number of such options.
@@ -148,6 +198,10 @@ fn Undecided.after(self, chosen: Choice, rate: fn(Pair) -> Rating) -> Undecided 
       result.narrowed_by.has(chosen.option)
         and (not launch.has(chosen) or has_pair_to_avoid(launch, rate))
     }
+  }
+
+  claim every each in result.candidates {
+    @offers(each.choice) and rate(Pair.of(chosen, each.choice)) is not :avoid
   }
 
   var left = Undecided { option: @option, candidates: [], narrowed_by: @narrowed_by }
