@@ -10,6 +10,14 @@ const drafts_per_launch = 20
 // An allowed pair is impossible if every launch that holds it also holds a forbidden one.
 pub data Cover { launches: List<Launch>, impossible: Set<Pair> }
 
+pub spec fn Cover.is_complete_for(self, space: Space) -> Bool {
+  every pair: Pair {
+    if space.can_launch(pair) {
+      any launch in @launches { launch.holds(pair) }
+    }
+  }
+}
+
 pub fn build(space: Space) -> Cover {
   claim every launch in result.launches { space.allows(launch) }
 
@@ -22,7 +30,7 @@ pub fn build(space: Space) -> Cover {
 
   // A pair is only set aside if no allowed launch holds it.
   claim every pair in result.impossible { not space.can_launch(pair) }
-
+  claim result.is_complete_for(space)
   claim terminates
 
   var cover = Cover { launches: [], impossible: Set() }

@@ -8,6 +8,7 @@ import ./launcher { Launcher }
 import ./plan { BadPlan }
 import ./report
 import ./session
+import ./space { Pair }
 
 // Nothing is started but through Launcher.run, which only takes an allowed launch.
 claim never uses programs except [Launcher.run]
@@ -28,7 +29,27 @@ data Options {
 
 Options is cli.Cli { plan as "PLAN", out as "--out DIR" }
 
+spec fn has_passed_with(pair: Pair) -> Bool {
+  any Launcher.run(_, launch, _) returned outcome { launch.holds(pair) and outcome.passed() }
+}
+
 fn run(options: Options) -> u8 {
+  claim if options.dry_run { Launcher.run never called }
+
+  // Exit code 0 promises that the program was launched, that no launch failed, and that each pair
+  // that the plan lets any launch hold was in one that passed.
+  claim if succeeds and result == 0 and not options.dry_run {
+    Launcher.run returned _ and every Launcher.run(_, _, _) returned outcome { outcome.passed() }
+  }
+
+  claim if succeeds and result == 0 and not options.dry_run {
+    any plan.parse(_) returned parsed {
+      every pair: Pair {
+        if parsed.space.can_launch(pair) { has_passed_with(pair) }
+      }
+    }
+  }
+
   test_plan = plan.parse(io.read_text(options.plan.path()))
   series = cover.build(test_plan.space)
   if options.dry_run {
@@ -61,6 +82,9 @@ fn run(options: Options) -> u8 {
 }
 
 fn main() -> u8 {
+  // The only other way to exit with 0 is a request such as --help.
+  claim if result == 0 { run returned 0 or cli.report returned 0 }
+
   options = cli.read<Options>("pairlaunch") catch e { return cli.report(e) }
   run(options) catch e {
     message = match e {

@@ -11,6 +11,9 @@ pub fn Outcome.passed(self) -> Bool {
   claim if not @was_ready or @ending is :killed(_) { not result }
   claim if @ending is :exited(code) and code != 0 { not result }
 
+  // One that got ready passes if it then quit cleanly, or was still running.
+  claim if @was_ready and (@ending == :exited(0) or @ending == :stopped) { result }
+
   @was_ready and @ending is :exited(0) | :stopped
 }
 

@@ -6,6 +6,7 @@ import ./cover { Cover }
 import ./evidence { Trial }
 import ./launcher { Launcher, NoOutcome }
 import ./strategy
+import ./space { Pair }
 
 // Why there were no more launches.
 pub type End = finished | out_of_launches | interrupted | broke(Text)
@@ -26,12 +27,42 @@ pub fn make_run_folder(results: Path) -> Path {
   }
 }
 
+spec fn has_happened(trial: Trial) -> Bool {
+  any Launcher.run(_, launch, _) returned outcome {
+    trial.launch == launch and trial.outcome == outcome
+  }
+}
+
 // It doesn't fail, since whatever ends it, the launches up to then are worth reporting.
 pub fn run(launcher: Launcher, cover: Cover, folder: Path, max_launches: Int?) -> Session {
   proved require every launch in cover.launches { launcher.plan.space.allows(launch) }
+  proved require cover.is_complete_for(launcher.plan.space)
+
+  // The trials are what really happened: none is made up, and none is left out.
+  claim every trial in result.trials { has_happened(trial) }
+  claim every Launcher.run(_, launch, _) returned outcome {
+    result.trials.has(Trial { launch, outcome })
+  }
+
+  // A run that finishes has started the program, and has tried every pair that can be launched.
+  claim if result.end is :finished { not result.trials.is_empty() }
+  claim every pair: Pair {
+    if result.end is :finished and launcher.plan.space.can_launch(pair) {
+      any trial in result.trials { trial.launch.holds(pair) }
+    }
+  }
 
   var trials = List<Trial>()
   while strategy.next_launch(launcher.plan.space, cover, trials) is some(launch) {
+    invariant every at in 0..min(trials.size, cover.launches.size) {
+      trials[at].launch == cover.launches[at]
+    }
+
+    invariant every trial in trials { has_happened(trial) }
+    invariant every Launcher.run(_, ran, _) returned outcome {
+      trials.has(Trial { launch: ran, outcome })
+    }
+
     if trials.size == max_launches { return Session { trials, end: :out_of_launches } }
     number = trials.size + 1
     outcome = launcher.run(launch, "{folder}/{number}") catch e {
@@ -59,6 +90,11 @@ pub fn run(launcher: Launcher, cover: Cover, folder: Path, max_launches: Int?) -
 }
 
 pub fn Session.exit_code(self) -> u8 {
+  claim (result == 0) == (@end is :finished and every trial in @trials { trial.outcome.passed() })
+  claim if result == 1 {
+    any trial in @trials { not trial.outcome.passed() }
+  }
+
   if @end is :broke(_) { return 2 }
   if @trials.any(trial => not trial.passed()) { return 1 }
   if @end is :finished { 0 } else { 3 }

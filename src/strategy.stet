@@ -11,6 +11,9 @@ pub fn next_launch(space: Space, cover: Cover, trials: [Trial]) -> Launch? {
   proved require every trial in trials { space.allows(trial.launch) }
   claim if result is some(launch) { space.allows(launch) }
 
+  // The whole series is launched, whatever fails on the way.
+  claim if trials.size < cover.launches.size { result == cover.launches[trials.size] }
+
   if trials.size < cover.launches.size { return cover.launches[trials.size] }
   follow_up.next_launch(space, trials) else narrowing.next_launch(space, trials)
 }
