@@ -1,10 +1,14 @@
 // Explains the failures with as few combinations of values as it can.
 import ./evidence { Failure, Trial }
 import ./narrowing
-import ./space { Choice }
+import ./space { Choice, Launch }
 
 // `rivals` were in just the same failures, so nothing tells them from `combination`.
 pub data Culprit { combination: List<Choice>, rivals: List<List<Choice>> }
+
+spec fn explains(culprits: [Culprit], launch: Launch) -> Bool {
+  any culprit in culprits { launch.has_all(culprit.combination) }
+}
 
 // The likeliest comes first. If nothing has passed, everything is equally to blame, so none is.
 pub fn culprits(trials: [Trial]) -> List<Culprit> {
@@ -14,6 +18,24 @@ pub fn culprits(trials: [Trial]) -> List<Culprit> {
     every rival in culprit.rivals { not evidence.has_passed(trials, rival) }
   }
 
+  // Once anything has passed, each failure is explained, unless the same values have also passed.
+  claim if any trial in trials { trial.outcome.passed() } {
+    every trial in trials {
+      trial.outcome.passed()
+        or evidence.has_passed(trials, trial.launch.choices())
+        or explains(result, trial.launch)
+    }
+  }
+
+  // Nothing is blamed without a failure of its own, which the likelier culprits don't explain.
+  claim every at, culprit in result {
+    any trial in trials {
+      trial.launch.has_all(culprit.combination) and not explains(result[..at], trial.launch)
+    }
+  }
+
+  claim terminates
+
   var found = List<Culprit>()
   if not trials.any(trial => trial.passed()) { return found }
 
@@ -21,6 +43,21 @@ pub fn culprits(trials: [Trial]) -> List<Culprit> {
   all_candidates = candidates(trials, failures)
   var unexplained = copy failures
   loop {
+    decreases unexplained.size
+    invariant every failure in failures {
+      explains(found, failure.launch) or any left in unexplained { left.launch == failure.launch }
+    }
+
+    invariant every left in unexplained {
+      evidence.has_failed(trials, left.launch) and not explains(found, left.launch)
+    }
+
+    invariant every at, culprit in found {
+      any trial in trials {
+        trial.launch.has_all(culprit.combination) and not explains(found[..at], trial.launch)
+      }
+    }
+
     useful = all_candidates.filter(each => each.explained_count(unexplained) > 0)
     best = useful.max_by(each => each.rank(unexplained)) else return found
     rivals = all_candidates.filter(each => each.is_rival_of(best, failures))
@@ -37,15 +74,49 @@ pub fn culprits(trials: [Trial]) -> List<Culprit> {
 // failure's only suspect. Any other may only have been standing next to the cause.
 type Candidate { combination: List<Choice>, is_direct: Bool }
 
+spec fn has_candidate(
+  is_direct: Map<List<Choice>, Bool>,
+  trials: [Trial],
+  failure: Failure,
+) -> Bool {
+  evidence.has_passed(trials, failure.launch.choices()) or any key: List<Choice> {
+    is_direct.has(key) and failure.launch.has_all(key) and not evidence.has_passed(trials, key)
+  }
+}
+
 fn candidates(trials: [Trial], failures: [Failure]) -> List<Candidate> {
+  proved require every failure in failures { failure.agrees_with(trials) }
+  claim every each in result { not evidence.has_passed(trials, each.combination) }
+  claim every failure in failures {
+    evidence.has_passed(trials, failure.launch.choices())
+      or any each in result { failure.launch.has_all(each.combination) }
+  }
+
   var is_direct = Map<List<Choice>, Bool>()
-  for failure in failures {
-    for choice in failure.launch.choices() { is_direct[[choice]] = true }
+  for at, failure in failures {
+    invariant every done in failures[..at] { has_candidate(is_direct, trials, done) }
+
+    spec before = is_direct
+    for choice in failure.launch.choices() {
+      invariant every key: List<Choice> {
+        if before.has(key) { is_direct.has(key) }
+      }
+
+      is_direct[[choice]] = true
+    }
+
     if failure.suspects.is_empty() {
       is_direct[narrowing.values_that_matter(trials, failure.launch)] = false
     }
 
+    spec midway = is_direct
     for suspect in failure.suspects {
+      invariant every key: List<Choice> {
+        if midway.has(key) { is_direct.has(key) }
+      }
+
+      invariant every pair in failure.suspects { _rest.has(pair) or is_direct.has(pair.choices()) }
+
       edit direct = is_direct.get_or_insert(suspect.choices(), false)
       if failure.suspects.size == 1 { direct = true }
     }

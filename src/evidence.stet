@@ -59,10 +59,37 @@ pub fn coverage(space: Space, trials: [Trial]) -> Coverage {
 // A launch that failed, and those of its pairs that haven't been cleared. There may be none.
 pub data Failure { launch: Launch, suspects: Set<Pair> }
 
+pub spec fn is_cleared(trials: [Trial], pair: Pair) -> Bool {
+  any trial in trials { trial.launch.holds(pair) and trial.outcome.passed() }
+}
+
+pub spec fn has_failed(trials: [Trial], launch: Launch) -> Bool {
+  any trial in trials { trial.launch == launch and not trial.outcome.passed() }
+}
+
+pub spec fn Failure.agrees_with(self, trials: [Trial]) -> Bool {
+  every pair: Pair {
+    @suspects.has(pair) == (@launch.holds(pair) and not is_cleared(trials, pair))
+  }
+}
+
 pub fn failures(trials: [Trial]) -> List<Failure> {
+  claim every failure in result {
+    has_failed(trials, failure.launch) and failure.agrees_with(trials)
+  }
+
+  claim every trial in trials {
+    trial.outcome.passed() or any failure in result { failure.launch == trial.launch }
+  }
+
   passes = trials.filter(trial => trial.passed())
-  trials.filter(trial => not trial.passed()).map(trial => {
-    suspects = trial.launch.pairs().filter(pair => status(passes, pair) != :cleared)
-    Failure { launch: trial.launch, suspects: Set.of(suspects) }
-  })
+  prove every pair: Pair { is_cleared(passes, pair) == is_cleared(trials, pair) }
+  trials.filter(trial => not trial.passed()).map(trial => Failure.of(trial.launch, passes))
+}
+
+fn Failure.of(launch: Launch, passes: [Trial]) -> Failure {
+  claim result.launch == launch and result.agrees_with(passes)
+
+  suspects = launch.pairs().filter(pair => status(passes, pair) != :cleared)
+  Failure { launch, suspects: Set.of(suspects) }
 }

@@ -26,9 +26,18 @@ pub fn next_launch(space: Space, trials: [Trial]) -> Launch? {
 
 // Leaves out each value that the launch has also failed without, unless the rest have passed.
 pub fn values_that_matter(trials: [Trial], mystery: Launch) -> List<Choice> {
+  claim mystery.has_all(result)
+  claim if not evidence.has_passed(trials, mystery.choices()) {
+    not evidence.has_passed(trials, result)
+  }
+
   failed = mysteries(trials)
   var combination = mystery.choices()
+  spec is_fluke = evidence.has_passed(trials, combination)
   for choice in mystery.choices() {
+    invariant mystery.has_all(combination)
+    invariant is_fluke or not evidence.has_passed(trials, combination)
+
     if not failed.any(other => differences(mystery, other) == [choice]) { continue }
     rest = combination.filter(each => each != choice)
     if not evidence.has_passed(trials, rest) { combination = rest }
