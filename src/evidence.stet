@@ -23,6 +23,10 @@ pub fn has_passed(trials: [Trial], combination: [Choice]) -> Bool {
   trials.any(trial => trial.launch.has_all(combination) and trial.passed())
 }
 
+pub spec fn times_tried(trials: [Trial], launch: Launch) -> Int {
+  trials.count(trial => trial.launch == launch)
+}
+
 pub data Coverage { cleared: Set<Pair>, suspect: Set<Pair>, untested: Set<Pair> }
 
 pub fn coverage(space: Space, trials: [Trial]) -> Coverage {
@@ -80,6 +84,11 @@ pub fn failures(trials: [Trial]) -> List<Failure> {
 
   claim every trial in trials {
     trial.outcome.passed() or any failure in result { failure.launch == trial.launch }
+  }
+
+  claim every launch: Launch {
+    result.count(failure => failure.launch == launch)
+      == trials.count(trial => trial.launch == launch and not trial.outcome.passed())
   }
 
   passes = trials.filter(trial => trial.passed())

@@ -1,9 +1,11 @@
 // Chooses launches that separate the suspects. Each one is for a suspect that hasn't had a fair
 // chance yet. It keeps that apart from the others, except for some that are probably innocent too.
 //
-// This comes to an end. A follow-up that passes clears its suspect, and one that fails is a strike
-// against it. A suspect that has struck out only gets a launch with fewer companions than ever, or
-// without one that it has always had. A strike is only taken back when something new is learned.
+// A follow-up that passes clears its suspect, and one that fails is a strike against it. A suspect
+// that has struck out only gets a launch with fewer companions than ever, or without one that it
+// has always had. A strike is only taken back when something new is learned.
+part proofs/follow_up
+
 import random { Rng }
 import ./evidence { Failure, Trial }
 import ./search
@@ -34,15 +36,25 @@ const risk_without_strikes = 0.1
 type Case { strikes: Size = 0, strikes_alone: Size = 0, fewest_suspects: Int? = none }
 
 type Inquiry { space: read Space, failures: List<Failure>, cases: Map<Pair, Case> }
+  claim every failure in @failures { not failure.suspects.is_empty() }
+  claim every failure in @failures {
+    every pair: Pair {
+      failure.suspects.has(pair) == (failure.launch.holds(pair) and @cases.has(pair))
+    }
+  }
+  claim every pair: Pair { case_of(@cases, pair).records(@failures, @failures, pair) }
 
 // Returns none once every suspect has had its chance.
 pub fn next_launch(space: Space, trials: [Trial]) -> Launch? {
   claim if result is some(launch) { space.allows(launch) }
+  claim if result is some(launch) { evidence.times_tried(trials, launch) < 3 }
 
   inquiry = Inquiry.new(space, trials)
   suspects = inquiry.cases.keys().sorted_by(pair => inquiry.cases[pair].priority())
   var rng = random.new(1), confirmation: Launch? = none
   for suspect in suspects {
+    invariant if confirmation is some(waiting) { evidence.times_tried(trials, waiting) < 3 }
+
     launch = inquiry.isolate(suspect, edit rng) else continue
     if failures_within(inquiry.failures, inquiry.suspects_in(launch)).is_empty() {
       return inquiry.add_passengers(launch, suspect, suspects)
@@ -72,22 +84,67 @@ fn Case.deserves(self, suspect_count: Int) -> Bool {
 }
 
 fn Inquiry.new(space: Space, trials: [Trial]) -> Inquiry {
-  failures = evidence.failures(trials).filter(failure => not failure.suspects.is_empty())
-  var cases = Map<Pair, Case>()
-  for failure in failures {
-    explanations = failures_within(failures, failure.suspects)
-    size = failure.suspects.size
-    for suspect in failure.suspects {
-      edit case = cases.get_or_insert(suspect, Case {})
-      if explanations.all(other => other.suspects.has(suspect)) {
-        case.strikes += 1
-        if size == 1 { case.strikes_alone += 1 }
-        case.fewest_suspects = min(case.fewest_suspects else size, size)
-      }
+  claim identical(result.space, space)
+  claim every pair: Pair {
+    result.cases.has(pair) == (evidence.status(trials, pair) == :suspect)
+  }
+
+  claim every launch: Launch {
+    if any pair: Pair { launch.holds(pair) and result.cases.has(pair) } {
+      result.times_failed(launch) == evidence.times_tried(trials, launch)
     }
   }
 
+  failures = evidence.failures(trials).filter(failure => not failure.suspects.is_empty())
+  var cases = Map<Pair, Case>()
+  for at in 0..failures.size {
+    invariant every pair: Pair {
+      cases.has(pair) == any each in failures[..at] { each.suspects.has(pair) }
+    }
+
+    invariant every pair: Pair { case_of(cases, pair).records(failures, failures[..at], pair) }
+
+    count_strikes(edit cases, failures, at)
+  }
+
   Inquiry { space, failures, cases }
+}
+
+// Adds one of the failures to the case against each of its suspects.
+fn count_strikes(edit cases: Map<Pair, Case>, failures: [Failure], at: Size) {
+  require at < failures.size
+  proved require every pair: Pair { case_of(cases, pair).records(failures, failures[..at], pair) }
+  claim every pair: Pair {
+    case_of(cases, pair).records(failures, failures[..at + 1], pair)
+  }
+
+  claim every pair: Pair {
+    cases.has(pair) == ((old cases).has(pair) or failures[at].suspects.has(pair))
+  }
+
+  suspects = failures[at].suspects
+  explanations = failures_within(failures, suspects)
+  size = suspects.size
+  for suspect in suspects {
+    invariant every pair: Pair {
+      cases.has(pair) == ((old cases).has(pair) or (suspects.has(pair) and not _rest.has(pair)))
+    }
+
+    invariant every pair: Pair {
+      if _rest.has(pair) { case_of(cases, pair) == case_of(old cases, pair) }
+    }
+
+    invariant every pair: Pair {
+      _rest.has(pair) or case_of(cases, pair).records(failures, failures[..at + 1], pair)
+    }
+
+    edit case = cases.get_or_insert(suspect, Case {})
+    if explanations.all(other => other.suspects.has(suspect)) {
+      case.strikes += 1
+      if size == 1 { case.strikes_alone += 1 }
+      case.fewest_suspects = min(case.fewest_suspects else size, size)
+    }
+  }
 }
 
 // The failures that a launch with these suspects would be expected to repeat.
@@ -96,19 +153,28 @@ fn failures_within(failures: [Failure], suspects: Set<Pair>) -> List<Failure> {
 }
 
 fn Inquiry.suspects_in(self, launch: Launch) -> Set<Pair> {
+  claim every pair: Pair {
+    result.has(pair) == (launch.holds(pair) and @cases.has(pair))
+  }
+
   Set.of(launch.pairs().filter(pair => @cases.has(pair)))
 }
 
 // A launch that's bound to fail anyway would say nothing about the suspect.
 fn Inquiry.is_worth_trying(self, suspect: Pair, launch: Launch) -> Bool {
+  claim if result and launch.holds(suspect) { @times_failed(launch) < 3 }
+
   suspects = @suspects_in(launch)
+  proof repeats_are_strikes(self, suspect, launch, suspects)
   @cases[suspect].deserves(suspects.size)
     and failures_within(@failures, suspects).all(failure => failure.suspects.has(suspect))
 }
 
 // Returns a launch with the suspect and as few others as can be found, if that's worth trying.
 fn Inquiry.isolate(self, suspect: Pair, edit rng: Rng) -> Launch? {
+  proved require @cases.has(suspect)
   claim if result is some(launch) { @space.allows(launch) }
+  claim if result is some(launch) { launch.holds(suspect) and @times_failed(launch) < 3 }
 
   earlier = @failures.map(failure => failure.launch).filter(launch => launch.holds(suspect))
   alone = search.find_launch(@space, suspect, edit rng, pair => {
@@ -116,6 +182,7 @@ fn Inquiry.isolate(self, suspect: Pair, edit rng: Rng) -> Launch? {
   })
 
   if alone is some(launch) {
+    proof lone_failures_are_strikes(self, suspect, launch)
     return if @cases[suspect].deserves(1) or drops_common_value(launch, earlier) {
       launch
     } else {
@@ -136,6 +203,8 @@ fn Inquiry.isolate(self, suspect: Pair, edit rng: Rng) -> Launch? {
 // Whether the launch lacks a value that all the earlier ones had. However often they've failed, the
 // crash may have needed that value, so the suspect could still pass.
 fn drops_common_value(launch: Launch, earlier: [Launch]) -> Bool {
+  claim if result { not earlier.has(launch) }
+
   earlier[0].choices()
     .any(choice => not launch.has(choice) and earlier.all(each => each.has(choice)))
 }
@@ -152,6 +221,7 @@ fn Inquiry.rate(self, pair: Pair, suspect: Pair, earlier: [Launch]) -> search.Ra
 // Changes the launch to hold more suspects, so that one pass can clear several.
 fn Inquiry.add_passengers(self, take launch: Launch, suspect: Pair, others: [Pair]) -> Launch {
   claim if @space.allows(old launch) { @space.allows(result) }
+  claim result == old launch or (result.holds(suspect) and @times_failed(result) < 3)
 
   var count = @suspects_in(launch).size
   for other in others.first_items(passengers_tried) {

@@ -8,6 +8,7 @@ import ./space { Choice, Launch, Space }
 pub fn next_launch(space: Space, trials: [Trial]) -> Launch? {
   proved require every trial in trials { space.allows(trial.launch) }
   claim if result is some(launch) { space.allows(launch) }
+  claim if result is some(launch) { evidence.times_tried(trials, launch) < 2 }
 
   launches = mysteries(trials)
   var solved = List<List<Choice>>()
@@ -58,6 +59,7 @@ fn differences(launch: Launch, other: Launch) -> List<Choice> {
 // Changes one option that hasn't been changed yet, in a way that brings in no suspect.
 fn untried_variation(space: Space, trials: [Trial], mystery: Launch) -> Launch? {
   claim if result is some(launch) { space.allows(launch) }
+  claim if result is some(launch) { evidence.times_tried(trials, launch) == 0 }
 
   for current in mystery.choices() {
     variations = space.choices_of(current.option)

@@ -14,6 +14,13 @@ pub fn next_launch(space: Space, cover: Cover, trials: [Trial]) -> Launch? {
   // The whole series is launched, whatever fails on the way.
   claim if trials.size < cover.launches.size { result == cover.launches[trials.size] }
 
+  // After that, no launch gets a fourth try.
+  claim if trials.size >= cover.launches.size and result is some(launch) {
+    evidence.times_tried(trials, launch) < 3
+  }
+
+  claim terminates
+
   if trials.size < cover.launches.size { return cover.launches[trials.size] }
   follow_up.next_launch(space, trials) else narrowing.next_launch(space, trials)
 }
