@@ -20,6 +20,7 @@ pub spec fn Cover.is_complete_for(self, space: Space) -> Bool {
 
 pub fn build(space: Space) -> Cover {
   claim every launch in result.launches { space.allows(launch) }
+  claim result.launches.all_distinct(launch => launch)
 
   // No pair is forgotten.
   claim every pair: Pair {
@@ -37,6 +38,12 @@ pub fn build(space: Space) -> Cover {
   var uncovered = space.allowed_pairs(), rng = random.new(1)
   while not uncovered.is_empty() {
     decreases uncovered.size
+    invariant every pair: Pair {
+      if uncovered.has(pair) {
+        every launch in cover.launches { not launch.holds(pair) }
+      }
+    }
+
     invariant every pair: Pair {
       if space.allows_pair(pair) {
         uncovered.has(pair)

@@ -1,12 +1,14 @@
 // One run of a plan: launches one after another, each in its own folder.
+part proofs/session
+
 import file_details
 import io
 import tasks
 import ./cover { Cover }
-import ./evidence { Trial }
+import ./evidence { Trial, times_tried }
 import ./launcher { Launcher, NoOutcome }
 import ./strategy
-import ./space { Pair }
+import ./space { Launch, Option, Pair, Space, combination_count }
 
 // Why there were no more launches.
 pub type End = finished | out_of_launches | interrupted | broke(Text)
@@ -37,6 +39,12 @@ spec fn has_happened(trial: Trial) -> Bool {
 pub fn run(launcher: Launcher, cover: Cover, folder: Path, max_launches: Int?) -> Session {
   proved require every launch in cover.launches { launcher.plan.space.allows(launch) }
   proved require cover.is_complete_for(launcher.plan.space)
+  proved require cover.launches.all_distinct(launch => launch)
+
+  // The launches come to an end, whatever the program does. That they're far fewer than this is
+  // only tested.
+  claim Launcher.run.calls.size <= 3 * combination_count(launcher.plan.space.options) + 1
+  claim every launch: Launch { times_tried(result.trials, launch) <= 3 }
 
   // The trials are what really happened: none is made up, and none is left out.
   claim every trial in result.trials { has_happened(trial) }
@@ -54,6 +62,9 @@ pub fn run(launcher: Launcher, cover: Cover, folder: Path, max_launches: Int?) -
 
   var trials = List<Trial>()
   while strategy.next_launch(launcher.plan.space, cover, trials) is some(launch) {
+    invariant Launcher.run.calls.size == trials.size
+    invariant every trial in trials { launcher.plan.space.allows(trial.launch) }
+    invariant every each: Launch { times_tried(trials, each) <= 3 }
     invariant every at in 0..min(trials.size, cover.launches.size) {
       trials[at].launch == cover.launches[at]
     }
@@ -64,6 +75,7 @@ pub fn run(launcher: Launcher, cover: Cover, folder: Path, max_launches: Int?) -
     }
 
     if trials.size == max_launches { return Session { trials, end: :out_of_launches } }
+    proof trials_are_few(launcher.plan.space, trials)
     number = trials.size + 1
     outcome = launcher.run(launch, "{folder}/{number}") catch e {
       end: End = match e {

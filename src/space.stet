@@ -100,6 +100,14 @@ pub fn Space.allows(self, launch: Launch) -> Bool {
     and not @forbidden.any(pair => launch.holds(pair))
 }
 
+// How many launches there are, forbidden or not.
+pub spec fn combination_count(options: [Option]) -> Int {
+  claim result >= 0
+
+  last = options.last() else return 1
+  combination_count(options[..options.size - 1]) * last.values.size
+}
+
 pub spec fn Space.can_launch(self, pair: Pair) -> Bool {
   any launch: Launch { @allows(launch) and launch.holds(pair) }
 }
