@@ -27,6 +27,16 @@ pub spec fn times_tried(trials: [Trial], launch: Launch) -> Int {
   trials.count(trial => trial.launch == launch)
 }
 
+pub spec fn is_only_suspect(trials: [Trial], launch: Launch, pair: Pair) -> Bool {
+  every other: Pair {
+    (launch.holds(other) and status(trials, other) == :suspect) == (other == pair)
+  }
+}
+
+pub spec fn times_alone(trials: [Trial], pair: Pair) -> Int {
+  trials.count(trial => is_only_suspect(trials, trial.launch, pair))
+}
+
 pub data Coverage { cleared: Set<Pair>, suspect: Set<Pair>, untested: Set<Pair> }
 
 pub fn coverage(space: Space, trials: [Trial]) -> Coverage {
@@ -89,6 +99,11 @@ pub fn failures(trials: [Trial]) -> List<Failure> {
   claim every launch: Launch {
     result.count(failure => failure.launch == launch)
       == trials.count(trial => trial.launch == launch and not trial.outcome.passed())
+  }
+
+  claim every pair: Pair {
+    result.count(failure => is_only_suspect(trials, failure.launch, pair))
+      <= times_alone(trials, pair)
   }
 
   passes = trials.filter(trial => trial.passed())

@@ -44,15 +44,29 @@ type Inquiry { space: read Space, failures: List<Failure>, cases: Map<Pair, Case
   }
   claim every pair: Pair { case_of(@cases, pair).records(@failures, @failures, pair) }
 
+// If the pair can be launched as the only suspect, it has failed twice that way.
+pub spec fn has_had_its_chance(space: Space, trials: [Trial], pair: Pair) -> Bool {
+  evidence.times_alone(trials, pair) >= 2 or not any launch: Launch {
+    space.allows(launch) and evidence.is_only_suspect(trials, launch, pair)
+  }
+}
+
 // Returns none once every suspect has had its chance.
 pub fn next_launch(space: Space, trials: [Trial]) -> Launch? {
   claim if result is some(launch) { space.allows(launch) }
   claim if result is some(launch) { evidence.times_tried(trials, launch) < 3 }
+  claim if result is none {
+    every pair: Pair { has_had_its_chance(space, trials, pair) }
+  }
 
   inquiry = Inquiry.new(space, trials)
   suspects = inquiry.cases.keys().sorted_by(pair => inquiry.cases[pair].priority())
   var rng = random.new(1), confirmation: Launch? = none
-  for suspect in suspects {
+  for at, suspect in suspects {
+    invariant if confirmation is none {
+      every done in suspects[..at] { inquiry.is_settled(done) }
+    }
+
     invariant if confirmation is some(waiting) { evidence.times_tried(trials, waiting) < 3 }
 
     launch = inquiry.isolate(suspect, edit rng) else continue
@@ -62,6 +76,10 @@ pub fn next_launch(space: Space, trials: [Trial]) -> Launch? {
 
     // This one is expected to fail again, so it waits for those that may clear something.
     if confirmation is none { confirmation = launch }
+  }
+
+  prove every pair: Pair {
+    if confirmation is none and inquiry.cases.has(pair) { inquiry.is_settled(pair) }
   }
 
   confirmation
@@ -86,6 +104,10 @@ fn Case.deserves(self, suspect_count: Int) -> Bool {
 fn Inquiry.new(space: Space, trials: [Trial]) -> Inquiry {
   claim identical(result.space, space)
   claim every pair: Pair {
+    case_of(result.cases, pair).strikes_alone <= evidence.times_alone(trials, pair)
+  }
+
+  claim every pair: Pair {
     result.cases.has(pair) == (evidence.status(trials, pair) == :suspect)
   }
 
@@ -105,6 +127,13 @@ fn Inquiry.new(space: Space, trials: [Trial]) -> Inquiry {
     invariant every pair: Pair { case_of(cases, pair).records(failures, failures[..at], pair) }
 
     count_strikes(edit cases, failures, at)
+  }
+
+  prove every pair: Pair {
+    failures.count(each => is_strike(failures, each, pair) and each.suspects.size == 1)
+      <= failures.count(each => evidence.is_only_suspect(trials, each.launch, pair))
+  } by {
+    lone_strikes_are_real(trials, failures, pair)
   }
 
   Inquiry { space, failures, cases }
@@ -175,6 +204,7 @@ fn Inquiry.isolate(self, suspect: Pair, edit rng: Rng) -> Launch? {
   proved require @cases.has(suspect)
   claim if result is some(launch) { @space.allows(launch) }
   claim if result is some(launch) { launch.holds(suspect) and @times_failed(launch) < 3 }
+  claim if result is none { @is_settled(suspect) }
 
   earlier = @failures.map(failure => failure.launch).filter(launch => launch.holds(suspect))
   alone = search.find_launch(@space, suspect, edit rng, pair => {

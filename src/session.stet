@@ -6,6 +6,7 @@ import io
 import tasks
 import ./cover { Cover }
 import ./evidence { Trial, times_tried }
+import ./follow_up
 import ./launcher { Launcher, NoOutcome }
 import ./strategy
 import ./space { Launch, Option, Pair, Space, combination_count }
@@ -57,6 +58,13 @@ pub fn run(launcher: Launcher, cover: Cover, folder: Path, max_launches: Int?) -
   claim every pair: Pair {
     if result.end is :finished and launcher.plan.space.can_launch(pair) {
       any trial in result.trials { trial.launch.holds(pair) }
+    }
+  }
+
+  // One crash doesn't hide the other pairs that it was launched with.
+  claim every pair: Pair {
+    if result.end is :finished {
+      follow_up.has_had_its_chance(launcher.plan.space, result.trials, pair)
     }
   }
 

@@ -3,7 +3,7 @@ import ./cover { Cover }
 import ./evidence { Trial }
 import ./follow_up
 import ./narrowing
-import ./space { Launch, Space }
+import ./space { Launch, Pair, Space }
 
 // Returns none when there's nothing left to learn.
 pub fn next_launch(space: Space, cover: Cover, trials: [Trial]) -> Launch? {
@@ -17,6 +17,10 @@ pub fn next_launch(space: Space, cover: Cover, trials: [Trial]) -> Launch? {
   // After that, no launch gets a fourth try.
   claim if trials.size >= cover.launches.size and result is some(launch) {
     evidence.times_tried(trials, launch) < 3
+  }
+
+  claim if result is none {
+    every pair: Pair { follow_up.has_had_its_chance(space, trials, pair) }
   }
 
   claim terminates

@@ -6,7 +6,7 @@ import ./evidence
 import ./examples {
   SmallSpace, choice, every_allowed_launch, is_in, pair, pick_pairs, space_of, trial_of,
 }
-import ./space { Choice, Pair }
+import ./space { Choice }
 
 // The game crashes when it's given all the values of any one bug.
 fn crashes(bugs: [List<Choice>], launch: Launch) -> Bool {

@@ -25,6 +25,17 @@ spec fn Inquiry.times_failed(self, launch: Launch) -> Int {
   @failures.count(failure => failure.launch == launch)
 }
 
+spec fn Inquiry.is_alone_in(self, suspect: Pair, launch: Launch) -> Bool {
+  every pair: Pair {
+    (launch.holds(pair) and @cases.has(pair)) == (pair == suspect)
+  }
+}
+
+spec fn Inquiry.is_settled(self, suspect: Pair) -> Bool {
+  case_of(@cases, suspect).strikes_alone >= 2
+    or not any launch: Launch { @space.allows(launch) and @is_alone_in(suspect, launch) }
+}
+
 proof fn same_size(one: Set<Pair>, other: Set<Pair>) {
   require every pair: Pair { one.has(pair) == other.has(pair) }
   claim one.size == other.size
@@ -67,10 +78,7 @@ proof fn has_one(pairs: Set<Pair>, only: Pair) {
 }
 
 proof fn lone_failures_are_strikes(inquiry: Inquiry, suspect: Pair, launch: Launch) {
-  require every pair: Pair {
-    (launch.holds(pair) and inquiry.cases.has(pair)) == (pair == suspect)
-  }
-
+  require inquiry.is_alone_in(suspect, launch)
   claim inquiry.times_failed(launch) <= case_of(inquiry.cases, suspect).strikes_alone
 
   failures = inquiry.failures
@@ -85,4 +93,19 @@ proof fn lone_failures_are_strikes(inquiry: Inquiry, suspect: Pair, launch: Laun
   }
 
   prove case_of(inquiry.cases, suspect).records(failures, failures, suspect)
+}
+
+proof fn lone_strikes_are_real(trials: [Trial], failures: [Failure], pair: Pair) {
+  require every each in failures {
+    evidence.has_failed(trials, each.launch) and each.agrees_with(trials)
+  }
+
+  claim failures.count(each => is_strike(failures, each, pair) and each.suspects.size == 1)
+    <= failures.count(each => evidence.is_only_suspect(trials, each.launch, pair))
+
+  prove every each in failures {
+    if each.suspects.has(pair) and each.suspects.size == 1 {
+      evidence.is_only_suspect(trials, each.launch, pair)
+    }
+  }
 }
