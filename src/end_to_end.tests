@@ -254,3 +254,22 @@ test "the game gets only allowed launches, and the report tells how they went" (
 ) {
   check_run(plan, game, limit)
 }
+
+test "a dry run lists the launches that a healthy game then gets" (plan: DrawnPlan) {
+  scenarios.run(main.main, autostart: false, files: [("plan", plan.text())], () => {
+    preview = run_command("plan --dry-run").stdout
+    expect Exec.calls.is_empty()
+
+    allowed = plan.allowed_launches()
+    ruled_out =
+      plan.keep_allowed(plan.pairs()).filter(pair => not allowed.any(each => holds(each, pair)))
+    expect rows_under("Ruled out by the forbidden pairs", preview)
+      == ruled_out.map(pair => printed(pair))
+
+    game = Game { opening: [], bad_pairs: [] }
+    game.install(plan)
+    _ = run_command("plan")
+    expect rows_under("Launches", preview)
+      == List.filled_by(Exec.calls.size, at => printed(game.received(plan, at).settings))
+  })
+}

@@ -39,6 +39,36 @@ test "a launch is watched after it's ready, even past the time limit" {
     == "exited with 3 after it was ready"
 }
 
+// The plan allows 10s to get ready, and then watches for 2s.
+test "the verdict turns at the end of the time limit, and at the end of the watch" {
+  ready_after = each(0s, 9.9s, 10.1s)
+  exit_after = each(0s, 1.9s, 2.1s)
+  code = each(0, 3)
+  message = each(ready, :stderr("Main menu"))
+  steps: List<ScriptStep> = [:sleep(ready_after), message, :sleep(exit_after)]
+  expect outcome_of(Script { steps, code })
+    == if ready_after > 10s {
+      "not ready in time"
+    } else if code != 0 and exit_after < 2s {
+      "exited with 3 after it was ready"
+    } else {
+      "passed"
+    }
+}
+
+test "a second ready message doesn't lengthen the watch" {
+  expect outcome_of(Script { steps: [ready, :sleep(1.5s), ready, :sleep(1s)], code: 3 }) == "passed"
+}
+
+test "every folder in which a game keeps its state is inside the fresh one" {
+  _ = outcome_of(Script { steps: [ready] })
+  name = each("HOME", "XDG_CACHE_HOME", "XDG_CONFIG_HOME", "XDG_DATA_HOME", "XDG_STATE_HOME")
+  home = io.real_path("first/home")
+  expect Exec.start_settings[0].env.any(
+    given => given.name == name and given.value.starts_with(home)
+  )
+}
+
 test "a clean exit isn't enough" {
   expect outcome_of(Script { steps: [:stdout("Main")] }) == "exited with 0 before it was ready"
 }

@@ -11,8 +11,13 @@ test described {
 }
 
 test is_crash {
+  4  => true
+  5  => true
   6  => true
+  7  => true
+  8  => true
   11 => true
+  31 => true
   9  => false
   15 => false
 }
