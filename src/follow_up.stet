@@ -36,6 +36,7 @@ const risk_without_strikes = 0.1
 type Case { strikes: Size = 0, strikes_alone: Size = 0, fewest_suspects: Int? = none }
 
 type Inquiry { space: read Space, failures: List<Failure>, cases: Map<Pair, Case> }
+  // There's a case for each suspect of each failure, and it has all of that suspect's strikes.
   claim every failure in @failures { not failure.suspects.is_empty() }
   claim every failure in @failures {
     every pair: Pair {
@@ -66,8 +67,6 @@ pub fn next_launch(space: Space, trials: [Trial]) -> Launch? {
     invariant if confirmation is none {
       every done in suspects[..at] { inquiry.is_settled(done) }
     }
-
-    invariant if confirmation is some(waiting) { evidence.times_tried(trials, waiting) < 3 }
 
     launch = inquiry.isolate(suspect, edit rng) else continue
     if failures_within(inquiry.failures, inquiry.suspects_in(launch)).is_empty() {

@@ -34,11 +34,7 @@ pub fn values_that_matter(trials: [Trial], mystery: Launch) -> List<Choice> {
 
   failed = mysteries(trials)
   var combination = mystery.choices()
-  spec is_fluke = evidence.has_passed(trials, combination)
   for choice in mystery.choices() {
-    invariant mystery.has_all(combination)
-    invariant is_fluke or not evidence.has_passed(trials, combination)
-
     if not failed.any(other => differences(mystery, other) == [choice]) { continue }
     rest = combination.filter(each => each != choice)
     if not evidence.has_passed(trials, rest) { combination = rest }

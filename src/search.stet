@@ -64,11 +64,7 @@ pub fn find_launch(space: Space, wanted: Pair, edit rng: Rng, rate: fn(Pair) -> 
   }
 
   prove every option, value in launch.values { choices.has(Choice { option, value }) }
-  prove every choice: Choice {
-    if launch.has(choice) { choices.has(choice) }
-  }
 
-  prove every option, value in launch.values { is_open_to(Choice { option, value }, space, wanted) }
   prove every pair: Pair {
     if launch.holds(pair) { not space.forbidden.has(pair) and rate(pair) is not :avoid }
   }
@@ -84,15 +80,7 @@ fn launch_of(choices: [Choice]) -> Launch {
   }
 
   var values = List.filled(choices.size, Size(0))
-  for at, choice in choices {
-    invariant every done in choices[..at] {
-      any each in choices {
-        each.option == done.option and values[each.option] == each.value
-      }
-    }
-
-    values[choice.option] = choice.value
-  }
+  for choice in choices { values[choice.option] = choice.value }
 
   Launch { values }
 }
@@ -121,6 +109,8 @@ fn Undecided.new(space: Space, option: Size, wanted: Pair, edit rng: Rng) -> Und
 fn decide(take undecided: List<Undecided>, rate: fn(Pair) -> Rating) -> Progress {
   proved require is_consistent(undecided)
   decreases undecided.size
+
+  // If it finishes, each option has one of its candidates, and no two make a pair to avoid.
   claim if result is :finished(choices) { choices.size == old undecided.size }
   claim if result is :finished(choices) {
     every choice in choices {
@@ -140,6 +130,7 @@ fn decide(take undecided: List<Undecided>, rate: fn(Pair) -> Rating) -> Progress
     }
   }
 
+  // A dead end can't be escaped without changing one of its causes.
   claim if result is :dead_end(causes) {
     every launch: Launch {
       has_pair_to_avoid(launch, rate)

@@ -8,8 +8,8 @@ import ./cover { Cover }
 import ./evidence { Trial, times_tried }
 import ./follow_up
 import ./launcher { Launcher, NoOutcome }
-import ./strategy
 import ./space { Launch, Option, Pair, Space, combination_count }
+import ./strategy
 
 // Why there were no more launches.
 pub type End = finished | out_of_launches | interrupted | broke(Text)
@@ -70,16 +70,11 @@ pub fn run(launcher: Launcher, cover: Cover, folder: Path, max_launches: Int?) -
 
   var trials = List<Trial>()
   while strategy.next_launch(launcher.plan.space, cover, trials) is some(launch) {
-    invariant Launcher.run.calls.size == trials.size
-    invariant every trial in trials { launcher.plan.space.allows(trial.launch) }
+    // There are only so many launches, so this is why the loop ends.
     invariant every each: Launch { times_tried(trials, each) <= 3 }
+    invariant Launcher.run.calls.size == trials.size
     invariant every at in 0..min(trials.size, cover.launches.size) {
       trials[at].launch == cover.launches[at]
-    }
-
-    invariant every trial in trials { has_happened(trial) }
-    invariant every Launcher.run(_, ran, _) returned outcome {
-      trials.has(Trial { launch: ran, outcome })
     }
 
     if trials.size == max_launches { return Session { trials, end: :out_of_launches } }

@@ -53,8 +53,6 @@ pub fn Launch.pairs(self) -> List<Pair> {
   choices = @choices()
   var pairs = List<Pair>()
   for at, first in choices {
-    invariant every pair: Pair { pairs.has(pair) == (@holds(pair) and pair.first.option < at) }
-
     for done, second in choices[at + 1..] {
       invariant every pair: Pair {
         pairs.has(pair)

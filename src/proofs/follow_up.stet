@@ -62,19 +62,11 @@ proof fn repeats_are_strikes(inquiry: Inquiry, suspect: Pair, launch: Launch, su
   prove every failure in failures {
     if failure.launch == launch { is_strike(failures, failure, suspect) }
   }
-
-  case = case_of(inquiry.cases, suspect)
-  prove case.records(failures, failures, suspect)
-  prove inquiry.times_failed(launch) <= case.strikes
-  prove if suspects.size == 1 { inquiry.times_failed(launch) <= case.strikes_alone }
 }
 
 proof fn has_one(pairs: Set<Pair>, only: Pair) {
   require every pair: Pair { pairs.has(pair) == (pair == only) }
   claim pairs.size == 1
-
-  prove pairs.has(only)
-  prove if pairs.size >= 2 { pairs.has(pairs.key_at(0)) and pairs.has(pairs.key_at(1)) }
 }
 
 proof fn lone_failures_are_strikes(inquiry: Inquiry, suspect: Pair, launch: Launch) {
@@ -91,8 +83,6 @@ proof fn lone_failures_are_strikes(inquiry: Inquiry, suspect: Pair, launch: Laun
   prove every failure in failures {
     if failure.launch == launch { is_strike(failures, failure, suspect) }
   }
-
-  prove case_of(inquiry.cases, suspect).records(failures, failures, suspect)
 }
 
 proof fn lone_strikes_are_real(trials: [Trial], failures: [Failure], pair: Pair) {

@@ -53,19 +53,13 @@ proof fn few_are_below(options: [Option], trials: [Trial], limit: Int) {
     } by {
       numbers_differ(options, trial.launch.values, first.launch.values)
     }
-
-    prove count_between(options, trials, last, limit) <= times_tried(trials, first.launch)
   }
-
-  prove count_between(options, trials, last, limit) <= 3
 }
 
 proof fn trials_are_few(space: Space, trials: [Trial]) {
   require every trial in trials { space.allows(trial.launch) }
   require every launch: Launch { times_tried(trials, launch) <= 3 }
   claim trials.size <= 3 * combination_count(space.options)
-
-  prove every trial in trials { fits(space.options, trial.launch.values) }
 
   few_are_below(space.options, trials, combination_count(space.options))
 }
