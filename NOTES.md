@@ -15,7 +15,11 @@
    a failed launch get another chance.
 5. A launch passes only if it printed the ready message in time, and didn't crash.
 6. No launch affects the next: each has a fresh folder, and leaves no process behind.
-7. Nothing that was in a passing launch is blamed.
+7. Nothing that was in a passing launch is blamed. Once anything has passed, each failure is blamed
+   on something or is reported as unreliable.
+8. A run only exits with 0 if it launched the program, no launch failed, and every pair that can be
+   launched is cleared.
+9. A run comes to an end: the same values are never tried more than three times.
 
 ## Other rules
 - Launches run one at a time, since games compete for the display and the GPU.
