@@ -30,3 +30,12 @@ one_launch() {
 is_running() {
   [ -e "/proc/$1" ] && ! grep -qs '^State:.Z' "/proc/$1/status"
 }
+
+# Waits up to 20 seconds for a command to succeed.
+eventually() {
+  for _ in $(seq 200); do
+    if "$@"; then return; fi
+    sleep 0.1
+  done
+  fail "never happened: $*"
+}

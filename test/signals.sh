@@ -3,15 +3,6 @@
 set -eu
 . "$(dirname "$0")/helpers.sh"
 
-# Waits up to 20 seconds for a command to succeed.
-eventually() {
-  for _ in $(seq 200); do
-    if "$@"; then return; fi
-    sleep 0.1
-  done
-  fail "never happened: $*"
-}
-
 has_ended() { ! is_running "$1"; }
 
 one_launch 'trap "" TERM; setsid sleep 100 & echo $$ $! > "$1/pids"; wait' 'timeout 1m'
