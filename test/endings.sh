@@ -3,9 +3,45 @@
 set -eu
 . "$(dirname "$0")/helpers.sh"
 
+judge() {
+  one_launch "ulimit -c 0; $1"
+  if [ "$2" = passed ]; then exit_code=0; else exit_code=1; fi
+  expect_exit $exit_code "$PROGRAM" plan --max-launches 1
+  expect_text out "a=1  b=1  $2"
+}
+
+ends_at_once() { judge "echo up; $1" "$2"; }
+
 # Freeing a real game's gigabytes delays the news of its end. This has the same effect without the
 # memory, by pausing the process that would bring the news until the watch is over.
-one_launch 'sleep 0.2; echo $PPID > "$1/parent"; kill -STOP $PPID; echo up; exit 3'
-(eventually test -s parent; sleep 2; kill -CONT "$(cat parent)") &
-expect_exit 1 "$PROGRAM" plan --max-launches 1
-expect_text out 'exited with 3 after it was ready'
+ends_slowly() {
+  (eventually test -s parent; sleep 2; kill -CONT "$(cat parent)") &
+  judge "sleep 0.2; echo \$PPID > \"\$1/parent\"; kill -STOP \$PPID; echo up; $1" "$2"
+}
+
+ends_when_stopped() { judge "trap 'trap - TERM; $1' TERM; echo up; sleep 100 & wait" "$2"; }
+
+# The cases mostly wait, so they run side by side, each in a folder of its own.
+cases=
+start() {
+  (cd "$(mktemp -d case-XXXXXX)"; trap '[ $? = 0 ] || echo "in the case: $*"' EXIT; "$@") &
+  cases="$cases $!"
+}
+
+for way in ends_at_once ends_slowly; do
+  start $way 'exit 0' passed
+  for code in 1 3 139 143; do
+    start $way "exit $code" "exited with $code after it was ready"
+  done
+  for signal in SEGV ABRT KILL PIPE; do
+    start $way "kill -$signal \$\$" "killed by SIG$signal after it was ready"
+  done
+done
+
+for ending in 'exit 0' 'exit 1' 'exit 143' 'kill -TERM $$' 'kill -KILL $$'; do
+  start ends_when_stopped "$ending" passed
+done
+
+failures=0
+for case in $cases; do wait "$case" || failures=$((failures + 1)); done
+[ $failures = 0 ] || fail "$failures cases failed"
