@@ -1,11 +1,12 @@
 // Runs one launch in a fresh folder, and sees it to its end.
 import children { Children }
-import exec
+import exec { Exec }
 import file_details
 import io
 import shlex
 import system
 import tasks
+import unix { SignalKind }
 import ./outcome { Ending, Lookout, Outcome }
 import ./plan { Plan }
 import ./space { Launch }
@@ -120,22 +121,30 @@ fn Launcher.watch(
   take started: exec.StartResult,
   log: io.File,
 ) -> Outcome {
-  deadline = Clock.monotonic() + @plan.time_limit
-  _ = running.add((), started, @plan.time_limit, exec.StopOptions { grace })
-  var lookout = Lookout.new(@plan.ready_message), was_ready = false
+  _ = running.add((), started, forever, exec.StopOptions { grace })
+  var deadline = Clock.monotonic() + @plan.time_limit
+  var lookout = Lookout.new(@plan.ready_message)
+  var was_ready = false, is_stopping = false, had_ended = false
   while not tasks.is_canceled() {
+    time_left = deadline - Clock.monotonic()
     match running.next() {
-      none => running.wait()
+      none if is_stopping => running.wait()
+      none if time_left > 0s => _ = tasks.within(time_left, () => running.wait())
+      none => {
+        had_ended = running.child(()) is some(child) and has_ended(Exec.pid(child))
+        running.set_time_limit((), 0s)
+        is_stopping = true
+      }
       some(:output(_, piece) | :error(_, piece)) => {
         // Output goes on arriving while a launch that's too late is being stopped.
-        if not was_ready and Clock.monotonic() < deadline and lookout.sees_message(piece) {
+        if not was_ready and time_left > 0s and lookout.sees_message(piece) {
           was_ready = true
-          running.set_time_limit((), @plan.watch_time)
+          deadline = Clock.monotonic() + @plan.watch_time
         }
 
         log.add(piece)
       }
-      some(:exited(_, result)) => return Outcome { was_ready, ending: ending_of(result) }
+      some(:exited(_, result)) => return Outcome { was_ready, ending: ending_of(result, had_ended) }
       some(:writable(_)) => {}
     }
   }
@@ -143,12 +152,30 @@ fn Launcher.watch(
   fail NoOutcome.interrupted
 }
 
-fn ending_of(result: exec.RunResult) -> Ending {
+// A process's end is only announced once its memory, and its helpers', has been freed. That takes a
+// while for a game, and meanwhile each of its threads is listed with no memory, or not at all.
+fn has_ended(pid: Int) -> Bool {
+  listing: Path = "/proc/{pid}/task"
+  threads = io.list_names(listing) catch _ { return has_vanished(listing) }
+  threads.all(thread => {
+    sizes: Path = "{listing}/{thread}/statm"
+    io.read(sizes).starts_with("0 ") catch _ { has_vanished(sizes) }
+  })
+}
+
+fn has_vanished(entry: Path) -> Bool { io.exists("/proc/self") and not io.exists(entry) }
+
+// `had_ended` says whether the program had already ended by itself when its time ran out.
+fn ending_of(result: exec.RunResult, had_ended: Bool) -> Ending {
   match result.status {
     :exited(code) => :exited(code)
     :killed(signal) => :killed(signal)
-    // A program that crashed may still have been dumping its core when its time ran out.
     :timed_out => match result.stop_result {
+      some(:exited(code)) if had_ended => :exited(code)
+      // SIGTERM is taken for ours, since /proc can be set to hide a process that's running.
+      some(:killed(signal)) if had_ended and SignalKind.of_number(signal) is not some(:term) =>
+        :killed(signal)
+      // A program that crashed may still have been dumping its core when its time ran out.
       some(:killed(signal)) if outcome.is_crash(signal) => :killed(signal)
       else => :stopped
     }
