@@ -21,6 +21,11 @@ ends_slowly() {
 
 ends_when_stopped() { judge "trap 'trap - TERM; $1' TERM; echo up; sleep 100 & wait" "$2"; }
 
+# A script that waits for the game, and passes on its exit code as a shell does.
+ends_under_script() {
+  judge "trap : TERM; sh -c 'trap \"\$0\" TERM; echo up; sleep 100 & wait' '$1'; exit" "$2"
+}
+
 # The cases mostly wait, so they run side by side, each in a folder of its own.
 cases=
 start() {
@@ -41,6 +46,8 @@ done
 for ending in 'exit 0' 'exit 1' 'exit 143' 'kill -TERM $$' 'kill -KILL $$'; do
   start ends_when_stopped "$ending" passed
 done
+
+start ends_under_script 'kill -SEGV $$' 'exited with 139 after it was ready'
 
 failures=0
 for case in $cases; do wait "$case" || failures=$((failures + 1)); done
