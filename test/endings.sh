@@ -1,5 +1,6 @@
 #!/bin/sh
 # A game that ends during the watch is judged by how it ended, however long it takes to be gone.
+# Once it's being stopped, only a fault counts.
 set -eu
 . "$(dirname "$0")/helpers.sh"
 
@@ -47,7 +48,15 @@ for ending in 'exit 0' 'exit 1' 'exit 143' 'kill -TERM $$' 'kill -KILL $$'; do
   start ends_when_stopped "$ending" passed
 done
 
-start ends_under_script 'kill -SEGV $$' 'exited with 139 after it was ready'
+for ending in 'exit 0' 'exit 11' 'exit 255' 'kill -KILL $$'; do
+  start ends_under_script "$ending" passed
+done
+
+for fault in ILL:132 TRAP:133 ABRT:134 BUS:135 FPE:136 SEGV:139 SYS:159; do
+  signal=${fault%:*}
+  start ends_when_stopped "kill -$signal \$\$" "killed by SIG$signal after it was ready"
+  start ends_under_script "kill -$signal \$\$" "exited with ${fault#*:} after it was ready"
+done
 
 failures=0
 for case in $cases; do wait "$case" || failures=$((failures + 1)); done
