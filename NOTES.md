@@ -34,7 +34,8 @@
   more values that matter.
 - A value with a control character is printed as a plan could spell it, such as `$'\x0a'`.
 - A launch is stopped with SIGTERM, and SIGKILL two seconds later. How it then ends doesn't count,
-  unless it's by a fault such as SIGSEGV or SIGABRT, which is a crash.
+  unless it's by a fault such as SIGSEGV or SIGABRT, which is a crash. So is the exit code by which
+  a script reports one, such as 139.
 - A launch that's interrupted, or whose program can't be started, ends the run and counts neither
   for nor against its pairs. After a signal, the runner reports and then ends by that signal.
 - A launch has no input. It inherits the runner's variables, but the XDG folders for settings, data,

@@ -177,6 +177,8 @@ fn ending_of(result: exec.RunResult, had_ended: Bool) -> Ending {
         :killed(signal)
       // A program that crashed may still have been dumping its core when its time ran out.
       some(:killed(signal)) if outcome.is_crash(signal) => :killed(signal)
+      // A script reports its program's crash as 128 plus the signal.
+      some(:exited(code)) if outcome.is_crash(code - 128) => :exited(code)
       else => :stopped
     }
     :canceled => fail NoOutcome.interrupted
