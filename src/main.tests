@@ -212,6 +212,17 @@ test "a signal stops the launch that's running, which counts for nothing, and sa
   })
 }
 
+test "Ctrl-C ends the runner by that signal, even if it also ended the report's reader" {
+  with_tool(() => {
+    process = start_command("plan")
+    _ = tasks.sleep(1.5s)
+    process.close_output()
+    process.signal(:int)
+    expect process.wait_for_exit(1m) == 130
+    expect read_file("launches/run-1/report.txt") is not none
+  })
+}
+
 test "whatever fails, success is only reported with every pair cleared" {
   with_tool(() => {
     result = simulate(() => run_command("plan"))
