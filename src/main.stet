@@ -50,6 +50,11 @@ fn run(options: Options) -> u8 {
     }
   }
 
+  // A signal that stopped the run also ends the runner, whatever becomes of the report.
+  claim after sockets.until_signal<session.Session>(_, _, _) returned (_, some(received)) {
+    Signals.exit_with_signal(received) called
+  }
+
   test_plan = plan.parse(io.read_text(options.plan.path()))
   series = cover.build(test_plan.space)
   if options.dry_run {
