@@ -70,6 +70,10 @@ fn run(options: Options) -> u8 {
     time_to_stop,
     () => session.run(launcher, series, folder, options.max_launches),
   )
+
+  // Shells expect a program to end by the signal that it received. This waits for main to return.
+  if signal is some(received) { Signals.exit_with_signal(received) }
+
   text = report.full(test_plan.space, series, done)
 
   // Each copy of the report is attempted, even if the other can't be written.
@@ -80,9 +84,6 @@ fn run(options: Options) -> u8 {
 
   io.write_stdout(text)
   io.print_error("The report and each launch's folder are in {folder}.")
-
-  // Shells expect a program to end by the signal that it received.
-  if signal is some(received) { Signals.exit_with_signal(received) }
   done.exit_code()
 }
 
