@@ -95,6 +95,15 @@ test "a plan that allows no launch at all doesn't pass" {
   })
 }
 
+test "a dry run doesn't pass a plan that allows no launch" {
+  with_tool(() => {
+    write_file("plan", "{game_plan.replace("en ja", "ja")}\nforbid language=ja subtitles=on")
+    result = run_command("plan --dry-run")
+    expect result.exit_code == 2
+    expect result.stderr == "pairlaunch: the forbidden pairs rule out every launch\n"
+  })
+}
+
 test "a follow-up clears the pair that only shared a launch with the crash" {
   with_tool(() => {
     crash_with(["ja", "cloud"])
