@@ -257,10 +257,12 @@ test "the game gets only allowed launches, and the report tells how they went" (
 
 test "a dry run lists the launches that a healthy game then gets" (plan: DrawnPlan) {
   scenarios.run(main.main, autostart: false, files: [("plan", plan.text())], () => {
-    preview = run_command("plan --dry-run").stdout
+    result = run_command("plan --dry-run")
+    preview = result.stdout
     expect Exec.calls.is_empty()
 
     allowed = plan.allowed_launches()
+    expect result.exit_code == if allowed.is_empty() { 2 } else { 0 }
     ruled_out =
       plan.keep_allowed(plan.pairs()).filter(pair => not allowed.any(each => holds(each, pair)))
     expect rows_under("Ruled out by the forbidden pairs", preview)

@@ -8,7 +8,7 @@ import ./launcher { Launcher }
 import ./plan { BadPlan }
 import ./report
 import ./session
-import ./space { Pair }
+import ./space { Launch, Pair }
 
 // Nothing is started but through Launcher.run, which only takes an allowed launch.
 claim never uses programs except [Launcher.run]
@@ -47,6 +47,13 @@ fn run(options: Options) -> u8 {
       every pair: Pair {
         if parsed.space.can_launch(pair) { has_passed_with(pair) }
       }
+    }
+  }
+
+  // Even a dry run only exits with 0 if the plan allows a launch.
+  claim if succeeds and result == 0 {
+    any plan.parse(_) returned parsed {
+      any launch: Launch { parsed.space.allows(launch) }
     }
   }
 
