@@ -66,6 +66,10 @@ fn run(options: Options) -> u8 {
   series = cover.build(test_plan.space)
   if options.dry_run {
     io.write_stdout(report.preview(test_plan.space, series))
+    if series.launches.is_empty() {
+      return io.report(2, "pairlaunch: the forbidden pairs rule out every launch")
+    }
+
     return 0
   }
 

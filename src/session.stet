@@ -42,6 +42,8 @@ pub fn run(launcher: Launcher, cover: Cover, folder: Path, max_launches: Int?) -
   proved require cover.is_complete_for(launcher.plan.space)
   proved require cover.launches.all_distinct(launch => launch)
 
+  claim every trial in result.trials { launcher.plan.space.allows(trial.launch) }
+
   // The launches come to an end, whatever the program does. That they're far fewer than this is
   // only tested.
   claim Launcher.run.calls.size <= 3 * combination_count(launcher.plan.space.options) + 1
