@@ -34,6 +34,13 @@ expect_exit 0 "$PROGRAM" plan --out names
 expect_exit 0 sh names/run-1/1/command.sh
 diff names/run-1/1/output.log out
 
+echo "It does so even if the program's path has an equals sign."
+mkdir build=debug
+ln -s "$(command -v printenv)" build=debug/printenv
+sed 's|^run |run ./build=debug/|' plan > equals.plan
+expect_exit 0 "$PROGRAM" equals.plan --out equals
+expect_exit 0 sh equals/run-1/1/command.sh
+
 echo "A message is seen even if the program's C library would buffer it in a pipe."
 one_launch '{ echo up; sleep 100; } | grep up' 'watch 0s'
 expect_exit 0 "$PROGRAM" plan
