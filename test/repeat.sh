@@ -1,0 +1,28 @@
+#!/bin/sh
+# A launch's command.sh gives the program what the launch gave it.
+set -eu
+. "$(dirname "$0")/helpers.sh"
+
+odd_value="\"it's \\\$HOME \\\"*\\\" \\\\ \`id\` \"\$'\\n日本語'"
+
+# The program is env, which runs printenv. Its output shows an argument and the variable $2.
+check_words() (
+  echo "In the folder $1, with the variable $2"
+  cd "$(mktemp -d case-XXXXXX)"
+  mkdir "$1"
+  cd "$1"
+  ln -s "$(command -v env)" env
+  printf '%s\n' "run ./env -- ARGUMENT={a} $(command -v printenv) -- ARGUMENT $2" "env $2={b}" \
+    'ready up' "option a up$odd_value" "option b '' $odd_value" > plan
+  expect_exit 0 "$PROGRAM" plan
+  for launch in launches/run-1/1 launches/run-1/2; do
+    expect_exit 0 sh $launch/command.sh
+    diff $launch/output.log out
+  done
+)
+
+for folder in plain 'build=debug' "it's \$a b" "$(printf 'caf\351')"; do
+  for name in SAVE save-mode 3D -i PATH HOME IFS OPTIND UID; do
+    check_words "$folder" $name
+  done
+done
