@@ -34,7 +34,8 @@ pub fn Launcher.run(self, launch: Launch, folder: Path) -> Outcome {
   folders = Folders { plan: @plan_folder, launch: io.real_path(home) }
   words = @command(launch, folders)
   variables = @variables(launch, folders)
-  io.save("{folder}/command.sh", as_script(folders.launch, variables, words), durable: false)
+  script = as_script(folders.launch, variables, words)
+  io.save("{folder}/command.sh", system.raw_name_bytes(script), durable: false)
   log = io.create_new("{folder}/output.log", replacing: none)
 
   var running = Children<()>.new(0)
@@ -80,22 +81,15 @@ fn Launcher.variables(self, launch: Launch, folders: Folders) -> Map<Text, Text>
   variables
 }
 
-// A script with which someone can repeat the launch by hand.
+// A script with which someone can repeat the launch by hand. It has env set the variables, since a
+// shell can't export some names, and gives others a meaning of its own.
 fn as_script(home: Str, variables: Map<Text, Text>, words: [Text]) -> Text {
-  var script = "cd {shlex.quote(home)} || exit\n"
-  var unexported = ""
-  for name, value in variables {
-    assignment = "{name}={shlex.quote(value)}"
-    is_shell_name = not name.has('-') and not name[0].is_digit()
-    if is_shell_name {
-      script.add("export {assignment}\n")
-    } else {
-      unexported.add("{assignment} ")
-    }
-  }
+  var script = "cd {shlex.quote(home)} || exit\nexec env -- \\\n"
+  for name, value in variables { script.add("  {name}={shlex.quote(value)} \\\n") }
 
-  prefix = if unexported.is_empty() { "" } else { "env -- {unexported}" }
-  script + "exec {prefix}{words.map(word => shlex.quote(word)).join(" ")}\n"
+  // env would take such a program for a variable, so nice runs it, and changes nothing.
+  prefix = if words[0].has('=') { `"$(command -v nice)" -n 0 -- ` } else { "" }
+  script + "  {prefix}{words.map(word => shlex.quote(word)).join(" ")}\n"
 }
 
 fn start_options(home: Path, variables: Map<Text, Text>) -> exec.Start {

@@ -85,7 +85,7 @@ test "the folder keeps the command and the output" {
   expect Exec.calls == [["/games/game", "level 1"]]
   expect io.read_text("first/output.log") == "Loading\nMain menu\n"
   expect io.read_text("first/command.sh")
-    .ends_with("export XAUTHORITY=/home/ann/.Xauthority\nexport B=0\nexec /games/game 'level 1'\n")
+    .ends_with("  XAUTHORITY=/home/ann/.Xauthority \\\n  B=0 \\\n  /games/game 'level 1'\n")
 }
 
 test "a folder is never used twice" {
