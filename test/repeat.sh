@@ -26,3 +26,8 @@ for folder in plain 'build=debug' "it's \$a b" "$(printf 'caf\351')"; do
     check_words "$folder" $name
   done
 done
+
+echo 'A crash on the first start is repeated.'
+one_launch '[ -e settings ] || { touch settings; exit 3; }; echo up'
+expect_exit 1 "$PROGRAM" plan --out first
+expect_exit 3 sh first/run-1/1/command.sh
