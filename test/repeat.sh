@@ -31,3 +31,22 @@ echo 'A crash on the first start is repeated.'
 one_launch '[ -e settings ] || { touch settings; exit 3; }; echo up'
 expect_exit 1 "$PROGRAM" plan --out first
 expect_exit 3 sh first/run-1/1/command.sh
+
+echo "By every way to its folder, each repeat finds an empty one, and spares the launch's files."
+cat > game <<'END'
+#!/bin/sh
+set -e
+for folder in . "$HOME" "${1#--in=}" "${BOTH%:*}" "${BOTH#*:}" "${XDG_CACHE_HOME%/*}" \
+  "${XDG_CONFIG_HOME%/*}" "${XDG_DATA_HOME%/*/*}" "${XDG_STATE_HOME%/*/*}"; do
+  [ "$folder" -ef . ] && [ -z "$(ls -A "$folder")" ] || exit 1
+done
+echo $$ > save
+echo up
+END
+printf '%s\n' 'run ./game --in={folder} {a} {b}' 'env BOTH={folder}:{folder}' 'ready up' \
+  'option a 1' 'option b 1' > plan
+expect_exit 0 "$PROGRAM" plan --out "it's fresh"
+launch="it's fresh/run-1/1"
+cp -R "$launch/home" before
+for _ in 1 2; do expect_exit 0 sh "$launch/command.sh"; done
+diff -r before "$launch/home"

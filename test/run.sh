@@ -24,7 +24,6 @@ expect_text out '3 allowed pairs: 3 cleared'
 [ "$(cat launches/run-1/2/output.log)" = 'up in en' ] || fail 'the output was changed'
 
 echo 'The saved command repeats a launch.'
-find launches/run-1/1/home -mindepth 1 -delete
 expect_exit 0 sh launches/run-1/1/command.sh
 
 echo "It also sets the variables whose names a shell can't export."
