@@ -81,15 +81,23 @@ fn Launcher.variables(self, launch: Launch, folders: Folders) -> Map<Text, Text>
   variables
 }
 
-// A script with which someone can repeat the launch by hand. It has env set the variables, since a
-// shell can't export some names, and gives others a meaning of its own.
+// A script with which someone can repeat the launch by hand, in a fresh folder beside `home`. It
+// has env set the variables, since a shell can't export some names, and gives others its own
+// meaning.
 fn as_script(home: Str, variables: Map<Text, Text>, words: [Text]) -> Text {
-  var script = "cd {shlex.quote(home)} || exit\nexec env -- \\\n"
-  for name, value in variables { script.add("  {name}={shlex.quote(value)} \\\n") }
+  var script = "HOME=$(mktemp -d {shlex.quote(home)}-XXXXXX) && cd || exit\nexec env -- \\\n"
+  for name, value in variables { script.add("  {name}={script_word(value, home)} \\\n") }
 
   // env would take such a program for a variable, so nice runs it, and changes nothing.
   prefix = if words[0].has('=') { `"$(command -v nice)" -n 0 -- ` } else { "" }
-  script + "  {prefix}{words.map(word => shlex.quote(word)).join(" ")}\n"
+  script + "  {prefix}{words.map(word => script_word(word, home)).join(" ")}\n"
+}
+
+// Quotes a word, with the script's own folder in place of the launch's.
+fn script_word(word: Str, home: Str) -> Text {
+  if word.is_empty() { return "''" }
+  parts = word.split_text(home).map(part => if part.is_empty() { "" } else { shlex.quote(part) })
+  parts.join(`"$HOME"`)
 }
 
 fn start_options(home: Path, variables: Map<Text, Text>) -> exec.Start {
