@@ -56,6 +56,14 @@ test "a plan that's missing or wrong is refused" {
   })
 }
 
+test "a plan at the top of the file system has / as its folder" {
+  with_tool(() => {
+    write_file("/top.plan", game_plan.replace("run game", "run game \{here}"))
+    expect run_command("/top.plan").exit_code == 0
+    expect Exec.calls[0][1] == "/"
+  })
+}
+
 test "a limit of no launches is refused" {
   with_tool(() => {
     expect run_command("plan --max-launches 0").exit_code == 2 and Exec.calls.is_empty()
