@@ -19,7 +19,7 @@ const grace = 2s
 pub type NoOutcome = cannot_start(Text) | interrupted
 
 // `plan_folder` is the absolute path of the folder that the plan is in.
-pub data Launcher { plan: Plan, plan_folder: Text }
+pub data Launcher { plan: Plan, plan_folder: Text } where plan_folder.starts_with("/")
 
 // Makes `folder`, which mustn't exist yet. It gets the command, the output, and a folder `home`,
 // which is empty when the program starts in it.
