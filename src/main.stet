@@ -73,7 +73,8 @@ fn run(options: Options) -> u8 {
     return 0
   }
 
-  (plan_folder, _) = io.real_path(options.plan.path()).cut_last('/')
+  (above_plan, _) = io.real_path(options.plan.path()).cut_last('/')
+  plan_folder = if above_plan.is_empty() { "/" } else { above_plan }
   folder = session.make_run_folder(options.out?.path() else "launches")
   launcher = Launcher { plan: test_plan, plan_folder }
   (done, signal) = sockets.until_signal(
