@@ -91,6 +91,11 @@ test "a fluke leaves no suspect, and nothing is blamed for it" {
   expect suspects(space, trials) == [] and blamed(trials).is_empty()
 }
 
+test "a second fluke is repeated too, even if it's one value away from the first" {
+  space = space_of([2, 1, 3, 2], [pair("a1 c0")])
+  expect blamed(play(space, (_, at) => at != 0 and at != 5)).is_empty()
+}
+
 test "it ends with each failure explained, whatever the launches do" (
   small: SmallSpace,
   results: List<Bool>,
