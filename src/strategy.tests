@@ -96,6 +96,22 @@ test "a second fluke is repeated too, even if it's one value away from the first
   expect blamed(play(space, (_, at) => at != 0 and at != 5)).is_empty()
 }
 
+test "wherever two flukes fall, each is tried again unless it leaves a suspect" (
+  small: SmallSpace,
+) {
+  space = small.build()
+  for first in 0..3 {
+    for second in first + 1..8 {
+      trials = play(space, (_, at) => at != first and at != second)
+      left = suspects(space, trials)
+      for fluke in trials.filter(trial => not trial.passed()) {
+        expect left.any(suspect => is_in(suspect, fluke.launch))
+          or trials.count(trial => trial.launch == fluke.launch) >= 2
+      }
+    }
+  }
+}
+
 test "it ends with each failure explained, whatever the launches do" (
   small: SmallSpace,
   results: List<Bool>,
