@@ -10,15 +10,15 @@ pub fn next_launch(space: Space, trials: [Trial]) -> Launch? {
   claim if result is some(launch) { space.allows(launch) }
   claim if result is some(launch) { evidence.times_tried(trials, launch) < 2 }
 
-  launches = mysteries(trials)
-  var solved = List<List<Choice>>()
-  for at, mystery in launches {
+  var varied = List<Launch>(), solved = List<List<Choice>>()
+  for mystery in mysteries(trials) {
     // Looking into our own changes to a mystery might never end, if the program fails at random.
-    is_variation = launches[..at].any(earlier => differences(earlier, mystery).size <= 1)
+    is_variation = varied.any(earlier => differences(earlier, mystery).size <= 1)
     is_solved = solved.any(combination => mystery.has_all(combination))
     if is_variation or is_solved or evidence.has_passed(trials, mystery.choices()) { continue }
     if trials.count(trial => trial.launch == mystery) == 1 { return mystery }
     if untried_variation(space, trials, mystery) is some(launch) { return launch }
+    varied.push(mystery)
     solved.push(values_that_matter(trials, mystery))
   }
 
