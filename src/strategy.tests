@@ -151,6 +151,12 @@ test "a crash that takes three values is narrowed down to them" {
   expect blamed(trials).keys() == [bug]
 }
 
+test "a bad pair doesn't get a pair from a bad triple blamed" {
+  space = space_of([4, 2, 2, 3, 2])
+  bugs: List<List<Choice>> = [pair("d0 e1").choices(), [choice("a3"), choice("b0"), choice("d0")]]
+  expect blamed(investigate(space, bugs)) == Set.of(bugs)
+}
+
 test "a program that fails at random doesn't keep the launches going" (seed: u8) {
   space = space_of(List.filled(10, Size(2)))
   var rng = random.new(seed)
