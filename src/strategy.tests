@@ -157,6 +157,24 @@ test "a bad pair doesn't get a pair from a bad triple blamed" {
   expect blamed(investigate(space, bugs)) == Set.of(bugs)
 }
 
+test "with bad pairs and a bad triple, no suspect is left that would pass alone" (seed: u8) {
+  space = space_of([4, 2, 2, 3, 2])
+  launches = every_allowed_launch(space)
+  var rng = random.new(seed)
+  for launched in cover.build(space).launches {
+    var values = launched.choices()
+    rng.shuffle(edit values)
+    var bugs: List<List<Choice>> = [values[..3]], pairs = space.allowed_pairs().keys()
+    rng.shuffle(edit pairs)
+    for bad in pairs[..rng.below(4)] { bugs.push(bad.choices()) }
+
+    left = suspects(space, investigate(space, bugs))
+    for launch in launches {
+      if left.count(suspect => is_in(suspect, launch)) == 1 { expect crashes(bugs, launch) }
+    }
+  }
+}
+
 test "a program that fails at random doesn't keep the launches going" (seed: u8) {
   space = space_of(List.filled(10, Size(2)))
   var rng = random.new(seed)
