@@ -206,17 +206,11 @@ fn Inquiry.isolate(self, suspect: Pair, edit rng: Rng) -> Launch? {
   claim if result is none { @is_settled(suspect) }
 
   earlier = @failures.map(failure => failure.launch).filter(launch => launch.holds(suspect))
-  alone = search.find_launch(@space, suspect, edit rng, pair => {
-    if pair != suspect and @cases.has(pair) { :avoid } else { @rate(pair, suspect, earlier) }
-  })
+  alone = search.find_launch(@space, suspect, edit rng, pair => @rate_alone(pair, suspect, earlier))
 
   if alone is some(launch) {
     proof lone_failures_are_strikes(self, suspect, launch)
-    return if @cases[suspect].deserves(1) or drops_common_value(launch, earlier) {
-      launch
-    } else {
-      none
-    }
+    return if @cases[suspect].deserves(1) { launch } else { @drop_common_value(suspect, edit rng) }
   }
 
   var drafts = List<Launch>()
@@ -229,13 +223,36 @@ fn Inquiry.isolate(self, suspect: Pair, edit rng: Rng) -> Launch? {
   drafts.min_by(draft => @suspects_in(draft).size)
 }
 
-// Whether the launch lacks a value that all the earlier ones had. However often they've failed, the
-// crash may have needed that value, so the suspect could still pass.
-fn drops_common_value(launch: Launch, earlier: [Launch]) -> Bool {
-  claim if result { not earlier.has(launch) }
+// Returns a launch with no other suspect, and without a value that this one has had each time that
+// it failed alone. The crash may have needed that value, so the suspect could still pass.
+fn Inquiry.drop_common_value(self, suspect: Pair, edit rng: Rng) -> Launch? {
+  proved require @cases.has(suspect)
+  claim if result is some(launch) { @space.allows(launch) and @is_alone_in(suspect, launch) }
+  claim if result is some(launch) { @times_failed(launch) == 0 }
 
-  earlier[0].choices()
-    .any(choice => not launch.has(choice) and earlier.all(each => each.has(choice)))
+  earlier = @failures
+    .filter(failure => failure.suspects.size == 1 and failure.suspects.has(suspect))
+    .map(failure => failure.launch)
+  for common in earlier[0].choices() {
+    if suspect.has(common) or not earlier.all(launch => launch.has(common)) { continue }
+    found = search.find_launch(@space, suspect, edit rng, pair => {
+      if pair.has(common) { :avoid } else { @rate_alone(pair, suspect, earlier) }
+    })
+
+    launch = found else continue
+    prove not launch.holds(Pair.of(common, suspect.first))
+    prove not launch.has(common)
+    prove not earlier.has(launch)
+    proof lone_failures_are_strikes(self, suspect, launch)
+    prove every failure in @failures { failure.launch != launch }
+    return launch
+  }
+
+  none
+}
+
+fn Inquiry.rate_alone(self, pair: Pair, suspect: Pair, earlier: [Launch]) -> search.Rating {
+  if pair != suspect and @cases.has(pair) { :avoid } else { @rate(pair, suspect, earlier) }
 }
 
 // Rates a pair as company for the suspect, which has failed in the `earlier` launches. New company

@@ -24,6 +24,8 @@ pub fn Pair.of(one: Choice, other: Choice) -> Pair {
 
 pub fn Pair.choices(self) -> List<Choice> { [@first, @second] }
 
+pub fn Pair.has(self, choice: Choice) -> Bool { @first == choice or @second == choice }
+
 pub fn Launch.has(self, choice: Choice) -> Bool {
   choice.option < @values.size and @values[choice.option] == choice.value
 }

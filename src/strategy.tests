@@ -153,8 +153,13 @@ test "a crash that takes three values is narrowed down to them" {
 
 test "a bad pair doesn't get a pair from a bad triple blamed" {
   space = space_of([4, 2, 2, 3, 2])
-  bugs: List<List<Choice>> = [pair("d0 e1").choices(), [choice("a3"), choice("b0"), choice("d0")]]
-  expect blamed(investigate(space, bugs)) == Set.of(bugs)
+  bad_pair = pair("d0 e1")
+  triple: List<Choice> = [choice("a3"), choice("b0"), choice("d0")]
+  trials = investigate(space, [bad_pair.choices(), triple])
+  expect suspects(space, trials) == [bad_pair]
+
+  // No launch could show that e=0 doesn't matter, since e=1 brings in the bad pair.
+  expect blamed(trials).keys() == [bad_pair.choices(), triple + [choice("e0")]]
 }
 
 test "with bad pairs and a bad triple, no suspect is left that would pass alone" (seed: u8) {

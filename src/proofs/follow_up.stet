@@ -72,6 +72,9 @@ proof fn has_one(pairs: Set<Pair>, only: Pair) {
 proof fn lone_failures_are_strikes(inquiry: Inquiry, suspect: Pair, launch: Launch) {
   require inquiry.is_alone_in(suspect, launch)
   claim inquiry.times_failed(launch) <= case_of(inquiry.cases, suspect).strikes_alone
+  claim every failure in inquiry.failures {
+    if failure.launch == launch { failure.suspects.size == 1 }
+  }
 
   failures = inquiry.failures
   prove every failure in failures {
