@@ -10,6 +10,9 @@ pub fn Trial.passed(self) -> Bool { @outcome.passed() }
 pub type Status = cleared | suspect | untested
 
 pub fn status(trials: [Trial], pair: Pair) -> Status {
+  claim (result == :cleared) == is_cleared(trials, pair)
+  claim (result == :untested) == every trial in trials { not trial.launch.holds(pair) }
+
   if trials.any(trial => trial.launch.holds(pair) and trial.passed()) { return :cleared }
   if trials.any(trial => trial.launch.holds(pair)) { :suspect } else { :untested }
 }

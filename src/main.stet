@@ -50,6 +50,11 @@ fn run(options: Options) -> u8 {
     }
   }
 
+  // A healthy program does get 0, unless there's a limit or the results can't be written.
+  claim if succeeds and result != 0 and options.max_launches is none and Launcher.run called {
+    Launcher.run failed _ or any Launcher.run(_, _, _) returned outcome { not outcome.passed() }
+  }
+
   // Even a dry run only exits with 0 if the plan allows a launch.
   claim if succeeds and result == 0 {
     any plan.parse(_) returned parsed {

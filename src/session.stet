@@ -55,6 +55,17 @@ pub fn run(launcher: Launcher, cover: Cover, folder: Path, max_launches: Int?) -
     result.trials.has(Trial { launch, outcome })
   }
 
+  // Nor is a repeat dropped or counted twice. Only a last launch with no outcome has no trial.
+  claim Launcher.run.calls.size == result.trials.size + if Launcher.run failed _ { 1 } else { 0 }
+
+  // The limit is kept, and a run only stops early at it, or at a launch with no outcome, or because
+  // there's nothing to launch.
+  claim if max_launches is some(limit) and limit >= 0 { Launcher.run.calls.size <= limit }
+  claim result.end is :finished
+    or result.trials.size == max_launches
+    or Launcher.run failed _
+    or (cover.launches.is_empty() and result.trials.is_empty())
+
   // A run that finishes has started the program, and has tried every pair that can be launched.
   claim if result.end is :finished { not result.trials.is_empty() }
   claim every pair: Pair {

@@ -38,7 +38,11 @@ pub fn Launch.holds(self, pair: Pair) -> Bool {
   @has(pair.first) and @has(pair.second)
 }
 
-pub fn Launch.has_all(self, choices: [Choice]) -> Bool { choices.all(choice => @has(choice)) }
+pub fn Launch.has_all(self, choices: [Choice]) -> Bool {
+  claim result == every choice in choices { @values.get(choice.option) == choice.value }
+
+  choices.all(choice => @has(choice))
+}
 
 pub fn Launch.with_choice(take self, choice: Choice) -> Launch {
   @values[choice.option] = choice.value
@@ -46,6 +50,11 @@ pub fn Launch.with_choice(take self, choice: Choice) -> Launch {
 }
 
 pub fn Launch.choices(self) -> List<Choice> {
+  claim result.size == @values.size
+  claim every option, choice in result {
+    choice.option == option and choice.value == @values[option]
+  }
+
   List.filled_by(@values.size, option => Choice { option, value: @values[option] })
 }
 
