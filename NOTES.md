@@ -6,6 +6,14 @@
 - Forbidden pairs can leave an allowed pair with no launch that could hold it. Such a pair is listed
   as untested, with that reason, and doesn't make the run fail. Should the plan be refused instead?
   If they rule out every launch, the exit code is 2, since the program was never tried.
+- All of a launch's output is kept. A game that prints errors in a loop can write gigabytes before
+  its time is up, and a full disk ends the run. Should a log be cut at some size?
+- Ctrl-Z pauses the runner, but not the game or its time limits, so the launch that's running may be
+  misjudged either way. Should it be thrown away and launched again?
+- Only the process that was started is judged. If that's a script that starts the game without
+  `exec`, a crash that it doesn't pass on is missed. Should a helper's crash fail the launch too?
+- A suspect that can't be launched without others gets three tries, so where several bugs overlap,
+  an innocent one can be left. Ruling that out could take every combination. Are three enough?
 
 ## Rules that must always hold
 1. No launch contains a forbidden pair.
@@ -25,13 +33,15 @@
 - Launches run one at a time, since games compete for the display and the GPU.
 - The same plan gives the same series, and the same results give the same follow-ups.
 - A suspect is retried until it has failed twice as a launch's only suspect, or three times if it
-  can't be launched without others. It gets more tries while they can isolate it further. One that
-  can't be launched without another that has failed alone isn't retried.
+  can't be launched without others. It gets more tries while they can isolate it further, or leave
+  out a value that it has had each time that it failed alone. One that can't be launched without
+  another that has failed alone isn't retried.
 - Follow-ups are tried even if nothing has passed. If none passes either, nothing is blamed.
 - A value that never passed is blamed in place of its pairs, which are still listed as suspect.
 - A failure whose pairs are all cleared is repeated. If it then passes, it's reported as unreliable,
   and the exit code is still 1. If not, its options are changed one at a time to find the three or
-  more values that matter.
+  more values that matter. A failure that's one change away, or has those values, isn't repeated.
+- If the plan is a link, its folder is that of the file that the link leads to.
 - A value with a control character is printed as a plan could spell it, such as `$'\x0a'`.
 - A launch is stopped with SIGTERM, and SIGKILL two seconds later. How it then ends doesn't count,
   unless it's by a fault such as SIGSEGV or SIGABRT, which is a crash. So is the exit code by which
