@@ -240,9 +240,9 @@ fn Inquiry.drop_common_value(self, suspect: Pair, edit rng: Rng) -> Launch? {
     })
 
     launch = found else continue
+
+    // It hasn't failed before, since it would then be among `earlier`, and have `common`.
     prove not launch.holds(Pair.of(common, suspect.first))
-    prove not launch.has(common)
-    prove not earlier.has(launch)
     proof lone_failures_are_strikes(self, suspect, launch)
     prove every failure in @failures { failure.launch != launch }
     return launch

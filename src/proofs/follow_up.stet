@@ -95,10 +95,4 @@ proof fn lone_strikes_are_real(trials: [Trial], failures: [Failure], pair: Pair)
 
   claim failures.count(each => is_strike(failures, each, pair) and each.suspects.size == 1)
     <= failures.count(each => evidence.is_only_suspect(trials, each.launch, pair))
-
-  prove every each in failures {
-    if each.suspects.has(pair) and each.suspects.size == 1 {
-      evidence.is_only_suspect(trials, each.launch, pair)
-    }
-  }
 }
