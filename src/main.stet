@@ -107,6 +107,7 @@ fn run(options: Options) -> u8 {
 fn main() -> u8 {
   // The only other way to exit with 0 is a request such as --help.
   claim if result == 0 { run returned 0 or cli.report returned 0 }
+  claim if run returned 0 { result == 0 }
 
   options = cli.read<Options>("pairlaunch") catch e { return cli.report(e) }
   run(options) catch e {
