@@ -27,13 +27,6 @@ ends_under_script() {
   judge "trap : TERM; sh -c 'trap \"\$0\" TERM; echo up; sleep 100 & wait' '$1'; exit" "$2"
 }
 
-# The cases mostly wait, so they run side by side, each in a folder of its own.
-cases=
-start() {
-  (cd "$(mktemp -d case-XXXXXX)"; trap '[ $? = 0 ] || echo "in the case: $*"' EXIT; "$@") &
-  cases="$cases $!"
-}
-
 for way in ends_at_once ends_slowly; do
   start $way 'exit 0' passed
   for code in 1 3 139 143; do
@@ -58,6 +51,4 @@ for fault in ILL:132 TRAP:133 ABRT:134 BUS:135 FPE:136 SEGV:139 SYS:159; do
   start ends_under_script "kill -$signal \$\$" "exited with ${fault#*:} after it was ready"
 done
 
-failures=0
-for case in $cases; do wait "$case" || failures=$((failures + 1)); done
-[ $failures = 0 ] || fail "$failures cases failed"
+wait_for_cases

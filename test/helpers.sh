@@ -39,3 +39,16 @@ eventually() {
   done
   fail "never happened: $*"
 }
+
+# Cases that mostly wait run side by side, each in a folder of its own.
+cases=
+start() {
+  (cd "$(mktemp -d case-XXXXXX)"; trap '[ $? = 0 ] || echo "in the case: $*"' EXIT; "$@") &
+  cases="$cases $!"
+}
+
+wait_for_cases() {
+  failures=0
+  for case in $cases; do wait "$case" || failures=$((failures + 1)); done
+  [ $failures = 0 ] || fail "$failures cases failed"
+}
