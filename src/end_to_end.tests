@@ -2,7 +2,8 @@
 // see: the words that the game was given, the report and the exit code. They share no code with the
 // tool, so a position that's turned into the wrong name can't fool both.
 import exec { Script, ScriptStep }
-import server/scenarios { read_file, run_command }
+import tasks
+import server/scenarios { read_file, run_command, start_command }
 import ./main
 
 // Each value as a plan spells it, as the game should get it, and as the report should print it.
@@ -273,5 +274,45 @@ test "a dry run lists the launches that a healthy game then gets" (plan: DrawnPl
     _ = run_command("plan")
     expect rows_under("Launches", preview)
       == List.filled_by(Exec.calls.size, at => printed(game.received(plan, at).settings))
+  })
+}
+
+// Both times are in tenths of a second.
+data Pause { after: u8, lasts: u16 }
+type Pauses = List<Pause> where it.size <= 5
+
+test "pauses change neither the report, nor the exit code, nor any launch's log" (
+  plan: DrawnPlan,
+  usual: Act,
+  odd: Act,
+  odd_pair: u8,
+  limit: Limit,
+  pauses: Pauses,
+) {
+  scenarios.run(main.main, autostart: false, files: [("plan", plan.text())], () => {
+    Exec.register("game", usual.script())
+    Exec.register("game", odd.script(), plan.pair(odd_pair).map(each => each.given()))
+    expected = run_command("plan --max-launches {limit}")
+    launch_count = Exec.calls.size
+
+    process = start_command("plan --max-launches {limit}")
+    for pause in pauses {
+      _ = tasks.sleep(100ms * pause.after)
+      process.signal(:stop)
+      _ = tasks.sleep(100ms * pause.lasts)
+      process.signal(:cont)
+    }
+
+    expect process.wait_for_exit(1h) == expected.exit_code
+    expect process.stdout() == expected.stdout
+    for number in 1..=launch_count {
+      expect read_file("launches/run-2/{number}/output.log")
+        == read_file("launches/run-1/{number}/output.log")
+    }
+
+    // Each extra attempt takes a pause, and is owned up to.
+    extra_attempts = Exec.calls.size - 2 * launch_count
+    expect extra_attempts <= pauses.size
+    expect process.stderr().lines().size == expected.stderr.lines().size + extra_attempts
   })
 }
