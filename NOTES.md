@@ -8,8 +8,6 @@
   If they rule out every launch, the exit code is 2, since the program was never tried.
 - All of a launch's output is kept. A game that prints errors in a loop can write gigabytes before
   its time is up, and a full disk ends the run. Should a log be cut at some size?
-- Ctrl-Z pauses the runner, but not the game or its time limits, so the launch that's running may be
-  misjudged either way. Should it be thrown away and launched again?
 - Only the process that was started is judged. If that's a script that starts the game without
   `exec`, a crash that it doesn't pass on is missed. Should a helper's crash fail the launch too?
 - A suspect that can't be launched without others gets three tries, so where several bugs overlap,
@@ -27,7 +25,9 @@
    on something or is reported as unreliable.
 8. A run only exits with 0 if it launched the program, no launch failed, and every pair that can be
    launched is cleared.
-9. A run comes to an end: the same values are never tried more than three times.
+9. A run comes to an end: the same values are never tried more than three times, not counting
+   attempts that were paused.
+10. An attempt during which the runner was paused never counts for or against a pair.
 
 ## Other rules
 - Launches run one at a time, since games compete for the display and the GPU.
@@ -48,6 +48,10 @@
   a script reports one, such as 139.
 - A launch that's interrupted, or whose program can't be started, ends the run and counts neither
   for nor against its pairs. After a signal, the runner reports and then ends by that signal.
+- A pause is known by the SIGCONT that ends it, so that signal alone also has an attempt made again.
+- A paused attempt is stopped like any launch. If a signal also stopped the run, it's an interrupted
+  launch, and its folder keeps the plain number. Otherwise its `command.sh` still makes its fresh
+  folder under that number.
 - A launch has no input. It inherits the runner's variables, but the XDG folders for settings, data,
   state and caches are inside its fresh folder, `TERM` is `dumb`, and `XAUTHORITY` still leads to the
   user's own file. An `env` line overrides any of these. The system's temporary folder is shared.

@@ -4,6 +4,7 @@ import exec { Exec }
 import file_details
 import io
 import shlex
+import sockets
 import system
 import tasks
 import unix { SignalKind }
@@ -15,16 +16,48 @@ import ./template { Folders }
 // How long a launch has between SIGTERM and SIGKILL.
 const grace = 2s
 
+// The signals that stop a run.
+pub const stop_signals: List<SignalKind> = [:int, :term, :hup]
+
+// How long after a signal the report is given up on. With a huge plan, the choice of the next
+// launch can take a while, and isn't interrupted. A second Ctrl-C doesn't wait.
+pub const time_to_stop = 2m
+
 // The launch has no outcome, and says nothing about its pairs.
 pub type NoOutcome = cannot_start(Text) | interrupted
 
 // `plan_folder` is the absolute path of the folder that the plan is in.
 pub data Launcher { plan: Plan, plan_folder: Text } where plan_folder.starts_with("/")
 
+// Makes attempts until one isn't paused, which gets the folder that's named by `number`.
+pub fn Launcher.run(self, launch: Launch, run_folder: Path, number: Int) -> Outcome {
+  // No launch contains a forbidden pair.
+  proved require @plan.space.allows(launch)
+
+  folder: Path = "{run_folder}/{number}"
+  var pause_count = 0
+  loop {
+    // A signal that was sent during a pause may not have canceled this task yet, so this asks too.
+    (seen, signal) =
+      sockets.until_signal(stop_signals, time_to_stop, () => @attempt(launch, folder))
+    if signal is not none or tasks.is_canceled() { fail NoOutcome.interrupted }
+    if seen is some(counted) { return counted }
+
+    pause_count += 1
+    aside: Path = "{run_folder}/{number}-paused-{pause_count}"
+    io.rename_new(folder, aside, durable: false)
+    io.print_error(
+      "paused during launch {number}, so it starts again (the discarded attempt is in {aside})"
+    )
+  }
+}
+
 // Makes `folder`, which mustn't exist yet. It gets the command, the output, and a folder `home`,
 // which is empty when the program starts in it.
-pub fn Launcher.run(self, launch: Launch, folder: Path) -> Outcome {
-  // No launch contains a forbidden pair.
+//
+// Returns none if the runner was paused. The program and its time limits go on during a pause, but
+// nobody reads its output, so it could be misjudged either way.
+fn Launcher.attempt(self, launch: Launch, folder: Path) -> Outcome? {
   proved require @plan.space.allows(launch)
 
   home: Path = "{folder}/home"
@@ -38,12 +71,35 @@ pub fn Launcher.run(self, launch: Launch, folder: Path) -> Outcome {
   io.save("{folder}/command.sh", system.raw_name_bytes(script), durable: false)
   log = io.create_new("{folder}/output.log", replacing: none)
 
-  var running = Children<()>.new(0)
-  started = exec.start(exec.any_program(words[0], words[1..]), start_options(home, variables))
-  @watch(edit running, started, log) catch e {
-    running.stop_all()
-    fail e
-  }
+  unless_paused(() => {
+    // A signal that came since the last launch only cancels this task at a wait.
+    if tasks.sleep(0s) is not :woke { fail NoOutcome.interrupted }
+
+    var running = Children<()>.new(0)
+    started = exec.start(exec.any_program(words[0], words[1..]), start_options(home, variables))
+    @watch(edit running, started, log) catch e {
+      running.stop_all()
+      fail e
+    }
+  })
+}
+
+// If the runner is paused during `work`, this cancels it on resuming, and returns none. SIGSTOP
+// can't be caught, so a pause is known by the SIGCONT that ends it.
+fn unless_paused(work: fn() -> Outcome fails NoOutcome | io.Error) -> Outcome? {
+  sockets.receive_signals([:cont], resumes => {
+    var was_paused = false
+    seen: Outcome? = tasks.cancel_when_with(edit was_paused, work, has_resumed => {
+      has_resumed = resumes.next() is not none
+    }) catch NoOutcome(:interrupted) {
+      none
+    }
+
+    // After a pause, the news of the program's end can be handled before the signal is.
+    if was_paused or resumes.next(wait: 0s) is not none { return none }
+    if seen is none { fail NoOutcome.interrupted }
+    seen
+  })
 }
 
 fn Launcher.command(self, launch: Launch, folders: Folders) -> List<Text> {

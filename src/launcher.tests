@@ -7,6 +7,7 @@ import ./plan
 with Fs, Disk, Disks, FileInfo, FileControl = FakeDisk.new(),
   Exec, Scripts = FakeExec.new(),
   Net = FakeStreams.new(),
+  Signals = sockets.FakeSignals.new(),
   Env = FakeEnv { vars: Map.of_pairs([("HOME", "/home/ann")]), arguments: [] }
 
 fn launcher() -> Launcher {
@@ -24,7 +25,7 @@ fn launcher() -> Launcher {
 
 fn outcome_of(script: Script) -> Text {
   Exec.register("/games/game", script)
-  launcher().run(launch("10"), "first").describe()
+  launcher().run(launch("10"), ".", 1).describe()
 }
 
 const ready: ScriptStep = :stdout("Main menu\n")
@@ -63,7 +64,7 @@ test "a second ready message doesn't lengthen the watch" {
 test "every folder in which a game keeps its state is inside the fresh one" {
   _ = outcome_of(Script { steps: [ready] })
   name = each("HOME", "XDG_CACHE_HOME", "XDG_CONFIG_HOME", "XDG_DATA_HOME", "XDG_STATE_HOME")
-  home = io.real_path("first/home")
+  home = io.real_path("1/home")
   expect Exec.start_settings[0].env.any(
     given => given.name == name and given.value.starts_with(home)
   )
@@ -83,14 +84,14 @@ test "a ready message that comes while the launch is being stopped is too late" 
 test "the folder keeps the command and the output" {
   _ = outcome_of(Script { steps: [:stdout("Loading\n"), ready] })
   expect Exec.calls == [["/games/game", "level 1"]]
-  expect io.read_text("first/output.log") == "Loading\nMain menu\n"
-  expect io.read_text("first/command.sh")
+  expect io.read_text("1/output.log") == "Loading\nMain menu\n"
+  expect io.read_text("1/command.sh")
     .ends_with("  XAUTHORITY=/home/ann/.Xauthority \\\n  B=0 \\\n  /games/game 'level 1'\n")
 }
 
 test "a folder is never used twice" {
   _ = outcome_of(Script { steps: [ready] })
-  expect launcher().run(launch("00"), "first") fails io.Error { reason: :exists, .. }
+  expect launcher().run(launch("00"), ".", 1) fails io.Error { reason: :exists, .. }
   expect Exec.calls.size == 1
 }
 

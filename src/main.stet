@@ -4,7 +4,7 @@ import io
 import sockets
 import system
 import ./cover
-import ./launcher { Launcher }
+import ./launcher { Launcher, stop_signals, time_to_stop }
 import ./plan { BadPlan }
 import ./report
 import ./session
@@ -12,10 +12,6 @@ import ./space { Launch, Pair }
 
 // Nothing is started but through Launcher.run, which only takes an allowed launch.
 claim never uses programs except [Launcher.run]
-
-// How long after a signal the report is given up on. With a huge plan, the choice of the next
-// launch can take a while, and isn't interrupted. A second Ctrl-C doesn't wait.
-const time_to_stop = 2m
 
 type LaunchLimit = Int where it >= 1
 
@@ -83,7 +79,7 @@ fn run(options: Options) -> u8 {
   folder = session.make_run_folder(options.out?.path() else "launches")
   launcher = Launcher { plan: test_plan, plan_folder }
   (done, signal) = sockets.until_signal(
-    [:int, :term, :hup],
+    stop_signals,
     time_to_stop,
     () => session.run(launcher, series, folder, options.max_launches),
   )

@@ -1,7 +1,9 @@
 // These tests run the real main on a simulated machine.
 import exec { Script }
 import tasks
-import server/scenarios { CommandResult, read_file, run_command, start_command, write_file }
+import server/scenarios {
+  CommandResult, HostProcess, read_file, run_command, start_command, write_file,
+}
 
 const game_plan = """
   run game \{language} \{subtitles} \{save}
@@ -237,6 +239,37 @@ test "Ctrl-C ends the runner by that signal, even if it also ended the report's 
     process.signal(:int)
     expect process.wait_for_exit(1m) == 130
     expect read_file("launches/run-1/report.txt") is not none
+  })
+}
+
+fn pause(process: HostProcess) {
+  process.signal(:stop)
+  _ = tasks.sleep(4s)
+  process.signal(:cont)
+}
+
+test "a launch can be paused any number of times, and each attempt keeps its files" {
+  with_tool(() => {
+    for attempt in 1..=4 {
+      Exec.register_once("game", Script { steps: [:stdout("attempt {attempt}"), :sleep(1h)] })
+    }
+
+    process = start_command("plan --max-launches 1")
+    for _ in 1..=4 {
+      _ = tasks.sleep(500ms)
+      pause(process)
+    }
+
+    expect process.wait_for_exit(1m) == 3
+    expect process.stdout().contains("1 launch: 1 passed, 0 failed.")
+    expect Exec.calls == List.filled(5, Exec.calls[0])
+    expect read_file("launches/run-1/1/output.log") == "Main menu\n"
+    for attempt in 1..=4 {
+      expect read_file("launches/run-1/1-paused-{attempt}/output.log") == "attempt {attempt}"
+      expect process.stderr().lines()[attempt - 1]
+        == "paused during launch 1, so it starts again "
+          + "(the discarded attempt is in launches/run-1/1-paused-{attempt})"
+    }
   })
 }
 

@@ -93,7 +93,7 @@ pub fn run(launcher: Launcher, cover: Cover, folder: Path, max_launches: Int?) -
     if trials.size == max_launches { return Session { trials, end: :out_of_launches } }
     proof trials_are_few(launcher.plan.space, trials)
     number = trials.size + 1
-    outcome = launcher.run(launch, "{folder}/{number}") catch e {
+    outcome = launcher.run(launch, folder, number) catch e {
       end: End = match e {
         NoOutcome(:interrupted) => :interrupted
         NoOutcome(:cannot_start(reason)) => :broke("launch {number} couldn't start: {reason}")
