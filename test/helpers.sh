@@ -50,5 +50,6 @@ start() {
 wait_for_cases() {
   failures=0
   for case in $cases; do wait "$case" || failures=$((failures + 1)); done
+  cases=
   [ $failures = 0 ] || fail "$failures cases failed"
 }

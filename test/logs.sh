@@ -19,6 +19,80 @@ prints_forever() {
   done
 }
 
-start prints_forever
+# Writes the file `printed`, with $1 bytes, the ready message, and $2 more bytes. The lines are
+# numbered, so that a piece can't be out of place unnoticed.
+write_output() {
+  { seq 1 9999999 | head -c "$1"; printf up; seq 5000000 9999999 | head -c "$2"; } > printed
+}
 
+expect_log() {
+  extra=$(($(wc -c < printed) - 8000000))
+  if [ $extra -le 0 ]; then
+    cat printed
+  else
+    head -c 4000000 printed
+    printf '\n[bytes left out: %d]\n' $extra
+    tail -c 4000000 printed
+  fi | cmp - "$1"
+}
+
+# The game prints, and then ends by the command $3, which should get exit code $4 and verdict $5.
+ends() {
+  write_output "$1" "$2"
+  one_launch "ulimit -c 0; cat \"\$1/printed\"; $3" 'watch 1m'
+  expect_exit "$4" "$PROGRAM" plan --max-launches 1
+  expect_text out "a=1  b=1  $5"
+  expect_log $log
+}
+
+# Starts a game that prints, and then keeps running. Only its first attempt does.
+start_flood() {
+  write_output "$1" 0
+  one_launch '[ ! -e "$1/done" ] || exec echo up; cat "$1/printed"; touch "$1/done"; sleep 100' \
+    'watch 1m'
+  env --default-signal "$PROGRAM" plan > report 2>&1 &
+  runner=$!
+  eventually test -e done
+}
+
+has_start() { [ "$(head -c 4000000 $log | cksum)" = "$(head -c 4000000 printed | cksum)" ]; }
+
+is_interrupted() {
+  start_flood "$1"
+  eventually has_start
+  cp -R launches meanwhile
+  kill -s "$2" $runner
+  expect_exit "$3" wait $runner
+  expect_small meanwhile
+  expect_log $log
+}
+
+is_paused() {
+  start_flood 9000000
+  kill -STOP $runner
+  kill -CONT $runner
+  expect_exit 0 wait $runner
+  expect_log launches/run-1/1-paused-1/output.log
+}
+
+start prints_forever
+wait_for_cases
+
+# The output ends on each side of both limits.
+for size in 3999999 4000000 4000001 7999999 8000000 8000001; do
+  start ends 0 $((size - 2)) 'exit 0' 0 passed
+done
+wait_for_cases
+
+# The message is cut in two at either end of the gap, or is inside it, or comes last.
+start ends 3999999 9000000 'exit 0' 0 passed
+start ends 9000000 3999999 'exit 3' 1 'exited with 3 after it was ready'
+start ends 5000000 5000001 'exit 0' 0 passed
+start ends 30000000 0 'kill -SEGV $$' 1 'killed by SIGSEGV after it was ready'
+wait_for_cases
+
+start is_interrupted 100 INT 130
+start is_interrupted 6000000 HUP 129
+start is_interrupted 20000000 TERM 143
+start is_paused
 wait_for_cases
