@@ -6,8 +6,6 @@
 - Forbidden pairs can leave an allowed pair with no launch that could hold it. Such a pair is listed
   as untested, with that reason, and doesn't make the run fail. Should the plan be refused instead?
   If they rule out every launch, the exit code is 2, since the program was never tried.
-- All of a launch's output is kept. A game that prints errors in a loop can write gigabytes before
-  its time is up, and a full disk ends the run. Should a log be cut at some size?
 - Only the process that was started is judged. If that's a script that starts the game without
   `exec`, a crash that it doesn't pass on is missed. Should a helper's crash fail the launch too?
 - A suspect that can't be launched without others gets three tries, so where several bugs overlap,
@@ -28,6 +26,7 @@
 9. A run comes to an end: the same values are never tried more than three times, not counting
    attempts that were paused.
 10. An attempt during which the runner was paused never counts for or against a pair.
+11. Cutting a log never changes a verdict, and never loses the start or the end of the output.
 
 ## Other rules
 - Launches run one at a time, since games compete for the display and the GPU.
@@ -52,6 +51,9 @@
 - A paused attempt is stopped like any launch. If a signal also stopped the run, it's an interrupted
   launch, and its folder keeps the plain number. Otherwise its `command.sh` still makes its fresh
   folder under that number.
+- A log also has what the launch printed while it was being stopped.
+- While a flood lasts, its log has the first 8,000,000 bytes. It stays so if the runner is killed
+  outright, as by SIGKILL, since the end of the output is held in memory.
 - A launch has no input. It inherits the runner's variables, but the XDG folders for settings, data,
   state and caches are inside its fresh folder, `TERM` is `dumb`, and `XAUTHORITY` still leads to the
   user's own file. An `env` line overrides any of these. The system's temporary folder is shared.

@@ -9,12 +9,16 @@ import system
 import tasks
 import unix { SignalKind }
 import ./outcome { Ending, Lookout, Outcome }
+import ./output_log { OutputLog }
 import ./plan { Plan }
 import ./space { Launch }
 import ./template { Folders }
 
 // How long a launch has between SIGTERM and SIGKILL.
 const grace = 2s
+
+// How much a log keeps of the start of long output, and again of its end.
+const kept_log_bytes = 4_000_000
 
 // The signals that stop a run.
 pub const stop_signals: List<SignalKind> = [:int, :term, :hup]
@@ -69,7 +73,7 @@ fn Launcher.attempt(self, launch: Launch, folder: Path) -> Outcome? {
   variables = @variables(launch, folders)
   script = as_script(folders.launch, variables, words)
   io.save("{folder}/command.sh", system.raw_name_bytes(script), durable: false)
-  log = io.create_new("{folder}/output.log", replacing: none)
+  var log = OutputLog.new(io.create_new("{folder}/output.log", replacing: none), kept_log_bytes)
 
   unless_paused(() => {
     // A signal that came since the last launch only cancels this task at a wait.
@@ -77,7 +81,7 @@ fn Launcher.attempt(self, launch: Launch, folder: Path) -> Outcome? {
 
     var running = Children<()>.new(0)
     started = exec.start(exec.any_program(words[0], words[1..]), start_options(home, variables))
-    @watch(edit running, started, log) catch e {
+    @watch(edit running, started, edit log) catch e {
       running.stop_all()
       fail e
     }
@@ -177,7 +181,7 @@ fn Launcher.watch(
   self,
   edit running: Children<()>,
   take started: exec.StartResult,
-  log: io.File,
+  edit log: OutputLog,
 ) -> Outcome {
   _ = running.add((), started, forever, exec.StopOptions { grace })
   var deadline = Clock.monotonic() + @plan.time_limit
@@ -202,12 +206,32 @@ fn Launcher.watch(
 
         log.add(piece)
       }
-      some(:exited(_, result)) => return Outcome { was_ready, ending: ending_of(result, had_ended) }
+      some(:exited(_, result)) => {
+        log.flush()
+        return Outcome { was_ready, ending: ending_of(result, had_ended) }
+      }
       some(:writable(_)) => {}
     }
   }
 
+  // Stopping can take a while, and a second Ctrl-C doesn't wait for it.
+  log.flush()
+  tasks.uncanceled(forever, () => stop_and_finish_log(edit running, edit log))
   fail NoOutcome.interrupted
+}
+
+// Unlike stop_all, this doesn't drop the output that hasn't been read yet.
+fn stop_and_finish_log(edit running: Children<()>, edit log: OutputLog) {
+  running.stop(())
+  while not running.is_empty() {
+    match running.next() {
+      none => running.wait()
+      some(:output(_, piece) | :error(_, piece)) => log.add(piece)
+      some(:exited(_, _) | :writable(_)) => {}
+    }
+  }
+
+  log.flush()
 }
 
 // A process's end is only announced once its memory, and its helpers', has been freed. That takes a

@@ -45,11 +45,12 @@ ends() {
   expect_log $log
 }
 
-# Starts a game that prints, and then keeps running. Only its first attempt does.
+# Starts a game that runs any command $2, prints, and keeps running. Only its first attempt does.
 start_flood() {
   write_output "$1" 0
-  one_launch '[ ! -e "$1/done" ] || exec echo up; cat "$1/printed"; touch "$1/done"; sleep 100' \
-    'watch 1m'
+  one_launch "${2-}"'
+    [ ! -e "$1/done" ] || exec echo up
+    sleep 100 & cat "$1/printed"; : > "$1/done"; wait' 'watch 1m'
   env --default-signal "$PROGRAM" plan > report 2>&1 &
   runner=$!
   eventually test -e done
@@ -64,6 +65,24 @@ is_interrupted() {
   kill -s "$2" $runner
   expect_exit "$3" wait $runner
   expect_small meanwhile
+  expect_log $log
+}
+
+says_last_words() {
+  start_flood "$1" 'trap "printf bye; exit" TERM'
+  kill -INT $runner
+  expect_exit 130 wait $runner
+  printf bye >> printed
+  expect_log $log
+}
+
+is_interrupted_twice() {
+  start_flood 9000000 'trap "" TERM'
+  sleep 1  # The runner has to have read it all.
+  kill -INT $runner
+  sleep 1
+  kill -INT $runner || :  # On a slow machine, the runner may be done by now.
+  expect_exit 130 wait $runner
   expect_log $log
 }
 
@@ -94,5 +113,8 @@ wait_for_cases
 start is_interrupted 100 INT 130
 start is_interrupted 6000000 HUP 129
 start is_interrupted 20000000 TERM 143
+start says_last_words 100
+start says_last_words 9000000
+start is_interrupted_twice
 start is_paused
 wait_for_cases
