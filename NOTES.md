@@ -40,7 +40,9 @@
 - A failure whose pairs are all cleared is repeated. If it then passes, it's reported as unreliable,
   and the exit code is still 1. If not, its options are changed one at a time to find the three or
   more values that matter. A failure that's one change away, or has those values, isn't repeated.
-- If the plan is a link, its folder is that of the file that the link leads to.
+- If the plan is a link, its folder is that of the file that the link leads to. A named pipe's is
+  the one that it's in. A plan in an open file that has no name, as some shells make for a
+  here-document, gets the current folder.
 - A value with a control character is printed as a plan could spell it, such as `$'\x0a'`.
 - A launch is stopped with SIGTERM, and SIGKILL two seconds later. How it then ends doesn't count,
   unless it's by a fault such as SIGSEGV or SIGABRT, which is a crash. So is the exit code by which

@@ -74,8 +74,7 @@ fn run(options: Options) -> u8 {
     return 0
   }
 
-  (above_plan, _) = io.real_path(options.plan.path()).cut_last('/')
-  plan_folder = if above_plan.is_empty() { "/" } else { above_plan }
+  plan_folder = folder_of(options.plan.path())
   folder = session.make_run_folder(options.out?.path() else "launches")
   launcher = Launcher { plan: test_plan, plan_folder }
   (done, signal) = sockets.until_signal(
@@ -98,6 +97,17 @@ fn run(options: Options) -> u8 {
   io.write_stdout(text)
   io.print_error("The report and each launch's folder are in {folder}.")
   done.exit_code()
+}
+
+// A plan that's there but isn't in any folder, such as a shell's pipe, gets the current one.
+fn folder_of(plan_file: Path) -> Text {
+  real_path = io.real_path(plan_file) catch e {
+    if e.reason is :missing and io.exists(plan_file) { return io.real_path(".") }
+    fail e
+  }
+
+  (above, _) = real_path.cut_last('/')
+  if above.is_empty() { "/" } else { above }
 }
 
 fn main() -> u8 {

@@ -11,6 +11,10 @@ echo 'echo up; exit 3' > game.sh
 cat game.plan | expect_exit 1 "$PROGRAM" /dev/stdin
 expect_text out '2  a=x  b=y  exited with 3 after it was ready'
 
+odd_name=$(printf "it's caf\351")
+mkdir "$odd_name"
+cd "$odd_name"
+
 # Each of two folders has a game, which prints its own path and then {here}.
 top=$(pwd -P)
 one_launch 'echo "up $0 $1"'
