@@ -1,15 +1,7 @@
 # Notes
 
 ## Open questions
-- SPEC.md doesn't say what happens after the ready message. A game doesn't exit by itself, so a
-  launch is watched for a little longer, and is then stopped. Should it have to exit cleanly too?
-- Forbidden pairs can leave an allowed pair with no launch that could hold it. Such a pair is listed
-  as untested, with that reason, and doesn't make the run fail. Should the plan be refused instead?
-  If they rule out every launch, the exit code is 2, since the program was never tried.
-- Only the process that was started is judged. If that's a script that starts the game without
-  `exec`, a crash that it doesn't pass on is missed. Should a helper's crash fail the launch too?
-- A suspect that can't be launched without others gets three tries, so where several bugs overlap,
-  an innocent one can be left. Ruling that out could take every combination. Are three enough?
+None.
 
 ## Rules that must always hold
 1. No launch contains a forbidden pair.
@@ -30,11 +22,16 @@
 
 ## Other rules
 - Launches run one at a time, since games compete for the display and the GPU.
+- A ready game needn't exit by itself. It's stopped when its watch is over.
+- An allowed pair that no launch can hold is listed as untested, with that reason. The plan isn't
+  refused, and the run doesn't fail for it. A plan that allows no launch exits with 2.
+- Only the process that was started is judged, so a helper's crash doesn't fail a launch.
 - The same plan gives the same series, and the same results give the same follow-ups.
 - A suspect is retried until it has failed twice as a launch's only suspect, or three times if it
   can't be launched without others. It gets more tries while they can isolate it further, or leave
   out a value that it has had each time that it failed alone. One that can't be launched without
-  another that has failed alone isn't retried.
+  another that has failed alone isn't retried. Three tries are enough, even if overlapping bugs then
+  leave an innocent pair suspect.
 - Follow-ups are tried even if nothing has passed. If none passes either, nothing is blamed.
 - A value that never passed is blamed in place of its pairs, which are still listed as suspect.
 - A failure whose pairs are all cleared is repeated. If it then passes, it's reported as unreliable,
