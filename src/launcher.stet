@@ -38,6 +38,13 @@ pub fn Launcher.run(self, launch: Launch, run_folder: Path, number: Int) -> Outc
   // No launch contains a forbidden pair.
   proved require @plan.space.allows(launch)
 
+  // Only an attempt that was thrown away is followed by another, which has the same values.
+  claim before Launcher.attempt(_, tried, _) {
+    tried == launch and not Launcher.attempt returned some(_) and not Launcher.attempt failed _
+  }
+
+  claim if succeeds { last Launcher.attempt returned some(result) }
+
   folder: Path = "{run_folder}/{number}"
   var pause_count = 0
   loop {
@@ -63,6 +70,14 @@ pub fn Launcher.run(self, launch: Launch, run_folder: Path, number: Int) -> Outc
 // nobody reads its output, so it could be misjudged either way.
 fn Launcher.attempt(self, launch: Launch, folder: Path) -> Outcome? {
   proved require @plan.space.allows(launch)
+
+  // An attempt is thrown away just if a pause was reported during it.
+  claim if succeeds {
+    (result is none) == (sockets.SignalQueue.next returned some(_))
+  }
+
+  // One that counts has the outcome that was seen.
+  claim if succeeds and result is some(counted) { Launcher.watch returned counted }
 
   home: Path = "{folder}/home"
   file_details.make_folder(folder, 0o777, durable: false)
