@@ -273,6 +273,24 @@ test "a launch can be paused any number of times, and each attempt keeps its fil
   })
 }
 
+// Each call that may wait takes a few milliseconds here, so the pause falls inside each in turn.
+test "a long pause doesn't end the run, whichever call it falls in" {
+  with_tool(() => {
+    Exec.register("game", Script { steps: [:stdout("Main menu\n")] })
+    process = start_command("plan --max-launches 1")
+    delay = each(0..=60)
+    _ = tasks.sleep(1ms * delay)
+    if delay == 60 { expect process.exit_code() is not none }
+
+    process.signal(:stop)
+    _ = tasks.sleep(1h)
+    process.signal(:cont)
+    expect process.wait_for_exit(1m) == 3
+    expect process.stdout().contains("1 launch: 1 passed, 0 failed.")
+    expect read_file("launches/run-1/report.txt") == process.stdout()
+  })
+}
+
 test "whatever fails, success is only reported with every pair cleared" {
   with_tool(() => {
     result = simulate(() => run_command("plan"))
