@@ -10,6 +10,7 @@ import tasks
 import unix { SignalKind }
 import ./outcome { Ending, Lookout, Outcome }
 import ./output_log { OutputLog }
+import ./pauses { despite_pauses, unless_paused }
 import ./plan { Plan }
 import ./space { Launch }
 import ./template { Folders }
@@ -72,9 +73,7 @@ fn Launcher.attempt(self, launch: Launch, folder: Path) -> Outcome? {
   proved require @plan.space.allows(launch)
 
   // An attempt is thrown away just if a pause was reported during it.
-  claim if succeeds {
-    (result is none) == (sockets.SignalQueue.next returned some(_))
-  }
+  claim if succeeds { unless_paused<Outcome> returned result }
 
   // One that counts has the outcome that was seen.
   claim if succeeds and result is some(counted) { Launcher.watch returned counted }
@@ -87,37 +86,21 @@ fn Launcher.attempt(self, launch: Launch, folder: Path) -> Outcome? {
   words = @command(launch, folders)
   variables = @variables(launch, folders)
   script = as_script(folders.launch, variables, words)
-  io.save("{folder}/command.sh", system.raw_name_bytes(script), durable: false)
+  despite_pauses(
+    () => io.save("{folder}/command.sh", system.raw_name_bytes(script), durable: false)
+  )
   var log = OutputLog.new(io.create_new("{folder}/output.log", replacing: none), kept_log_bytes)
 
-  unless_paused(() => {
-    // A signal that came since the last launch only cancels this task at a wait.
-    if tasks.sleep(0s) is not :woke { fail NoOutcome.interrupted }
+  // A signal that came since the last launch only cancels this task at a wait.
+  if tasks.sleep(0s) is not :woke { fail NoOutcome.interrupted }
 
+  unless_paused(() => {
     var running = Children<()>.new(0)
     started = exec.start(exec.any_program(words[0], words[1..]), start_options(home, variables))
     @watch(edit running, started, edit log) catch e {
       running.stop_all()
       fail e
     }
-  })
-}
-
-// If the runner is paused during `work`, this cancels it on resuming, and returns none. SIGSTOP
-// can't be caught, so a pause is known by the SIGCONT that ends it.
-fn unless_paused(work: fn() -> Outcome fails NoOutcome | io.Error) -> Outcome? {
-  sockets.receive_signals([:cont], resumes => {
-    var was_paused = false
-    seen: Outcome? = tasks.cancel_when_with(edit was_paused, work, has_resumed => {
-      has_resumed = resumes.next() is not none
-    }) catch NoOutcome(:interrupted) {
-      none
-    }
-
-    // After a pause, the news of the program's end can be handled before the signal is.
-    if was_paused or resumes.next(wait: 0s) is not none { return none }
-    if seen is none { fail NoOutcome.interrupted }
-    seen
   })
 }
 

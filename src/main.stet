@@ -5,6 +5,7 @@ import sockets
 import system
 import ./cover
 import ./launcher { Launcher, stop_signals, time_to_stop }
+import ./pauses { despite_pauses }
 import ./plan { BadPlan }
 import ./report
 import ./session
@@ -63,7 +64,7 @@ fn run(options: Options) -> u8 {
     Signals.exit_with_signal(received) called
   }
 
-  test_plan = plan.parse(io.read_text(options.plan.path()))
+  test_plan = plan.parse(despite_pauses(() => io.read_text(options.plan.path())))
   series = cover.build(test_plan.space)
   if options.dry_run {
     io.write_stdout(report.preview(test_plan.space, series))
@@ -75,7 +76,7 @@ fn run(options: Options) -> u8 {
   }
 
   plan_folder = folder_of(options.plan.path())
-  folder = session.make_run_folder(options.out?.path() else "launches")
+  folder = despite_pauses(() => session.make_run_folder(options.out?.path() else "launches"))
   launcher = Launcher { plan: test_plan, plan_folder }
   (done, signal) = sockets.until_signal(
     stop_signals,
@@ -89,7 +90,7 @@ fn run(options: Options) -> u8 {
   text = report.full(test_plan.space, series, done)
 
   // Each copy of the report is attempted, even if the other can't be written.
-  io.save("{folder}/report.txt", text) catch e {
+  despite_pauses(() => io.save("{folder}/report.txt", text)) catch e {
     io.write_stdout(text)
     fail e
   }
