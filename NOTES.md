@@ -1,11 +1,13 @@
 # Notes
 
 ## Open questions
-None.
+- A recheck's new run goes in the usual place, and RUN is left as it is. What if the usual place is
+  inside RUN, as with `--out RUN`? For now that's refused, since it can't do both.
 
 ## Rules that must always hold
 1. No launch contains a forbidden pair.
-2. A pair is cleared only if it was in a launch that passed.
+2. A pair is cleared only if it was in a launch that passed, in its own run and never in the run
+   that's being rechecked.
 3. Every allowed pair is listed once, as cleared, suspect or untested.
 4. One crash doesn't hide other pairs: every pair that can be launched is launched, and the pairs of
    a failed launch get another chance.
@@ -15,10 +17,15 @@ None.
    on something or is reported as unreliable.
 8. A run only exits with 0 if it launched the program, no launch failed, and every pair that can be
    launched is cleared.
-9. A run comes to an end: the same values are never tried more than three times, not counting
-   attempts that were paused.
+9. A run comes to an end: the same values are never tried more than three times, however often
+   it's resumed, not counting attempts that were paused or cut off.
 10. An attempt during which the runner was paused never counts for or against a pair.
 11. Cutting a log never changes a verdict, and never loses the start or the end of the output.
+12. If the game behaves the same, a run that's stopped and resumed, anywhere and however often, ends
+    with the same report and exit code as an unbroken one.
+13. Each result is safely on disk before the next launch starts, and no attempt's files are lost.
+14. Only one runner works on a run at a time. A refusal launches and changes nothing, and a recheck
+    never changes the run that it rechecks.
 
 ## Other rules
 - Launches run one at a time, since games compete for the display and the GPU.
@@ -56,3 +63,16 @@ None.
 - A launch has no input. It inherits the runner's variables, but the XDG folders for settings, data,
   state and caches are inside its fresh folder, `TERM` is `dumb`, and `XAUTHORITY` still leads to the
   user's own file. An `env` line overrides any of these. The system's temporary folder is shared.
+- A result that can't be recorded ends the run with 2. It's in that report, but a resumed run makes
+  the launch again.
+- Only the record is synced to disk. A power cut can still cost the latest launches' logs and saves.
+- A run's folder appears with its record already in it. A runner that's killed before then leaves no
+  run, and at most a hidden folder such as `.starting-1` beside the runs.
+- A record's last result is half written if its line has no end, or has the zeros that a power cut
+  leaves. Any other change is damage. So is a record that stops short of the launch before the
+  latest one that has a folder.
+- A launch that was interrupted, or whose program couldn't start, was cut off too. Paused attempts
+  take the next free number, as stopped ones do.
+- A recheck takes its culprits from RUN's record, since `report.txt` may be missing or out of date.
+  It only works on RUN while it reads that, and several may do so at once.
+- A follow-up isn't a recheck, even if it has the same values.
