@@ -7,7 +7,9 @@ import ./cover
 import ./launcher { Launcher, stop_signals, time_to_stop }
 import ./pauses { despite_pauses }
 import ./plan { BadPlan }
+import ./record { Header, Record }
 import ./report
+import ./run_folder
 import ./session
 import ./space { Launch, Pair }
 
@@ -76,12 +78,13 @@ fn run(options: Options) -> u8 {
   }
 
   plan_folder = folder_of(options.plan.path())
-  folder = despite_pauses(() => session.make_run_folder(options.out?.path() else "launches"))
+  header = Header { plan_folder, plan_words: test_plan.words, options: test_plan.space.options }
+  var folder = run_folder.create(options.out?.path() else "launches", Record { header, trials: [] })
   launcher = Launcher { plan: test_plan, plan_folder }
   (done, signal) = sockets.until_signal(
     stop_signals,
     time_to_stop,
-    () => session.run(launcher, series, folder, options.max_launches),
+    () => session.run(launcher, series, edit folder, options.max_launches),
   )
 
   // Shells expect a program to end by the signal that it received. This waits for main to return.
@@ -90,13 +93,13 @@ fn run(options: Options) -> u8 {
   text = report.full(test_plan.space, series, done)
 
   // Each copy of the report is attempted, even if the other can't be written.
-  despite_pauses(() => io.save("{folder}/report.txt", text)) catch e {
+  despite_pauses(() => io.save("{folder.path}/report.txt", text)) catch e {
     io.write_stdout(text)
     fail e
   }
 
   io.write_stdout(text)
-  io.print_error("The report and each launch's folder are in {folder}.")
+  io.print_error("The report and each launch's folder are in {folder.path}.")
   done.exit_code()
 }
 

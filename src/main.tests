@@ -2,7 +2,8 @@
 import exec { Script }
 import tasks
 import server/scenarios {
-  CommandResult, HostProcess, read_file, run_command, start_command, write_file,
+  CommandResult, HostProcess, power_loss, read_file, set_disk_fault, run_command, start_command,
+  write_file,
 }
 
 const game_plan = """
@@ -288,6 +289,7 @@ test "a long pause doesn't end the run, whichever call it falls in" {
     expect process.wait_for_exit(1m) == 3
     expect process.stdout().contains("1 launch: 1 passed, 0 failed.")
     expect read_file("launches/run-1/report.txt") == process.stdout()
+    expect recorded_count() == 1
   })
 }
 
@@ -299,5 +301,31 @@ test "whatever fails, success is only reported with every pair cleared" {
       expect result.stdout.ends_with("11 cleared, 0 suspect, 0 untested.\n")
       expect read_file("launches/run-1/report.txt") == result.stdout
     }
+  })
+}
+
+fn recorded_count() -> Int? {
+  record.parse(try read_file("launches/run-1/record")).map(saved => saved.trials.size)
+}
+
+test "each result is on disk before the next launch starts" {
+  with_tool(() => {
+    started = each(1..=5)
+    _ = start_command("plan")
+    while Exec.calls.size < started { _ = tasks.sleep(1ms) }
+    power_loss()
+    expect recorded_count() == started - 1
+  })
+}
+
+test "a result that can't be recorded is reported, and ends the run" {
+  with_tool(() => {
+    process = start_command("plan")
+    _ = tasks.sleep(1.5s)  // The second launch is ready, and is still being watched.
+    set_disk_fault(:full)
+    expect process.wait_for_exit(1m) == 2 and Exec.calls.size == 2
+    expect process.stdout().contains("2 launches: 2 passed, 0 failed.")
+    expect process.stdout().contains("Stopped early: launch 2 couldn't be recorded: ")
+    expect recorded_count() == 1
   })
 }

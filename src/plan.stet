@@ -11,8 +11,9 @@ pub data Plan {
   command: List<Template>,
   variables: List<Variable>,
   ready_message: Text,
-  time_limit: Duration,  // How long a launch has to print the ready message.
-  watch_time: Duration,  // How long it then has to go without crashing.
+  time_limit: Duration,     // How long a launch has to print the ready message.
+  watch_time: Duration,     // How long it then has to go without crashing.
+  words: List<List<Text>>,  // Each line's words, without comments, spacing or quotes.
 }
 
 pub data BadPlan { line_number: Int?, message: Text }
@@ -40,6 +41,7 @@ pub fn parse(text: Str) -> Plan {
     ready_message: required_line(lines, :ready).ready_message(),
     time_limit: if only_line(lines, :timeout) is some(line) { line.time_limit() } else { 30s },
     watch_time: if only_line(lines, :watch) is some(line) { line.duration() } else { 1s },
+    words: lines.map(line => ["{line.keyword.name}"] + line.words),
   }
 
   // The values of an option that never reaches the program would be cleared without being tried.

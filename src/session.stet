@@ -1,13 +1,13 @@
 // One run of a plan: launches one after another, each in its own folder.
 part proofs/session
 
-import file_details
 import io
 import tasks
 import ./cover { Cover }
 import ./evidence { Trial, times_tried }
 import ./follow_up
 import ./launcher { Launcher, NoOutcome }
+import ./run_folder { RunFolder }
 import ./space { Launch, Option, Pair, Space, combination_count }
 import ./strategy
 
@@ -16,20 +16,6 @@ pub type End = finished | out_of_launches | interrupted | broke(Text)
 
 pub data Session { trials: List<Trial>, end: End }
 
-// Makes the next of run-1, run-2 and so on. Runs that start together get different ones.
-pub fn make_run_folder(results: Path) -> Path {
-  io.make_folders(results)
-  numbers =
-    io.list_names(results).filter_map(name => u32.of(try (try name.strip_prefix("run-")).to_int()))
-  var number = Int(numbers.max() else 0)
-  loop {
-    number += 1
-    folder: Path = "{results}/run-{number}"
-    file_details.make_folder(folder, 0o777) catch io.Error { reason: :exists, .. } { continue }
-    return folder
-  }
-}
-
 spec fn has_happened(trial: Trial) -> Bool {
   any Launcher.run(_, launch, _) returned outcome {
     trial.launch == launch and trial.outcome == outcome
@@ -37,7 +23,12 @@ spec fn has_happened(trial: Trial) -> Bool {
 }
 
 // It doesn't fail, since whatever ends it, the launches up to then are worth reporting.
-pub fn run(launcher: Launcher, cover: Cover, folder: Path, max_launches: Int?) -> Session {
+pub fn run(
+  launcher: Launcher,
+  cover: Cover,
+  edit folder: RunFolder,
+  max_launches: Int?,
+) -> Session {
   proved require every launch in cover.launches { launcher.plan.space.allows(launch) }
   proved require cover.is_complete_for(launcher.plan.space)
   proved require cover.launches.all_distinct(launch => launch)
@@ -93,7 +84,7 @@ pub fn run(launcher: Launcher, cover: Cover, folder: Path, max_launches: Int?) -
     if trials.size == max_launches { return Session { trials, end: :out_of_launches } }
     proof trials_are_few(launcher.plan.space, trials)
     number = trials.size + 1
-    outcome = launcher.run(launch, folder, number) catch e {
+    outcome = launcher.run(launch, folder.path, number) catch e {
       end: End = match e {
         NoOutcome(:interrupted) => :interrupted
         NoOutcome(:cannot_start(reason)) => :broke("launch {number} couldn't start: {reason}")
@@ -104,9 +95,14 @@ pub fn run(launcher: Launcher, cover: Cover, folder: Path, max_launches: Int?) -
       return Session { trials, end }
     }
 
+    trial = Trial { launch, outcome }
+    trials.push(trial)
+    folder.add_result(number, trial) catch e {
+      return Session { trials, end: :broke("launch {number} couldn't be recorded: {e.unquoted()}") }
+    }
+
     place = if number <= cover.launches.size { "of {cover.launches.size}" } else { "(follow-up)" }
     io.print_error("launch {number} {place}: {outcome.describe()}")
-    trials.push(Trial { launch, outcome })
   }
 
   // A program that was never started mustn't seem to have passed.

@@ -48,7 +48,7 @@ still_stops() {
     kill -CONT $runner
     expect_exit "$2" wait $runner
     expect_text report '0 cleared, 0 suspect, 1 untested.'
-    [ "$(ls -m launches/run-$run)" = '1, report.txt' ] || fail 'the launch was started again'
+    [ "$(ls -m launches/run-$run)" = '1, record, report.txt' ] || fail 'the launch was started again'
   done
 }
 
@@ -73,7 +73,7 @@ has_closed_log() { ! ls -l /proc/$runner/fd | grep -q output.log; }
 goes_on_between_launches() {
   pause_between_launches CONT
   expect_exit 0 wait $runner
-  [ "$(ls -m launches/run-1)" = '1, 2, report.txt' ] || fail 'a launch was started again'
+  [ "$(ls -m launches/run-1)" = '1, 2, record, report.txt' ] || fail 'a launch was started again'
 }
 
 stops_between_launches() {
