@@ -12,6 +12,7 @@ import ./outcome { Ending, Lookout, Outcome }
 import ./output_log { OutputLog }
 import ./pauses { despite_pauses, unless_paused }
 import ./plan { Plan }
+import ./run_folder { set_aside }
 import ./space { Launch }
 import ./template { Folders }
 
@@ -47,7 +48,6 @@ pub fn Launcher.run(self, launch: Launch, run_folder: Path, number: Int) -> Outc
   claim if succeeds { last Launcher.attempt returned some(result) }
 
   folder: Path = "{run_folder}/{number}"
-  var pause_count = 0
   loop {
     // A signal that was sent during a pause may not have canceled this task yet, so this asks too.
     (seen, signal) =
@@ -55,9 +55,7 @@ pub fn Launcher.run(self, launch: Launch, run_folder: Path, number: Int) -> Outc
     if signal is not none or tasks.is_canceled() { fail NoOutcome.interrupted }
     if seen is some(counted) { return counted }
 
-    pause_count += 1
-    aside: Path = "{run_folder}/{number}-paused-{pause_count}"
-    io.rename_new(folder, aside, durable: false)
+    aside = set_aside(run_folder, number, :paused)
     io.print_error(
       "paused during launch {number}, so it starts again (the discarded attempt is in {aside})"
     )

@@ -3,13 +3,13 @@ import cli
 import io
 import sockets
 import system
-import ./cover
+import ./cover { Cover }
 import ./launcher { Launcher, stop_signals, time_to_stop }
 import ./pauses { despite_pauses }
-import ./plan { BadPlan }
+import ./plan { BadPlan, Plan }
 import ./record { Header, Record }
 import ./report
-import ./run_folder
+import ./run_folder { Refusal, RunFolder }
 import ./session
 import ./space { Launch, Pair }
 
@@ -22,11 +22,14 @@ type LaunchLimit = Int where it >= 1
 data Options {
   plan: cli.File,
   out: cli.File?,              // keep each run's folders and report in DIR (default: launches)
-  max_launches: LaunchLimit?,  // stop after N launches
+  resume: cli.File?,           // carry on the run in the folder RUN
+  max_launches: LaunchLimit?,  // stop after N new launches
   dry_run: Bool,               // list the covering launches, and run nothing
 }
+  where resume is none or not dry_run, "--resume can't be given with --dry-run",
+    resume is none or out is none, "--resume can't be given with --out"
 
-Options is cli.Cli { plan as "PLAN", out as "--out DIR" }
+Options is cli.Cli { plan as "PLAN", out as "--out DIR", resume as "--resume RUN" }
 
 spec fn has_passed_with(pair: Pair) -> Bool {
   any Launcher.run(_, launch, _) returned outcome { launch.holds(pair) and outcome.passed() }
@@ -78,13 +81,12 @@ fn run(options: Options) -> u8 {
   }
 
   plan_folder = folder_of(options.plan.path())
-  header = Header { plan_folder, plan_words: test_plan.words, options: test_plan.space.options }
-  var folder = run_folder.create(options.out?.path() else "launches", Record { header, trials: [] })
+  var (folder, record) = open_run(options, test_plan, plan_folder, series)
   launcher = Launcher { plan: test_plan, plan_folder }
   (done, signal) = sockets.until_signal(
     stop_signals,
     time_to_stop,
-    () => session.run(launcher, series, edit folder, options.max_launches),
+    () => session.run(launcher, series, edit folder, record.trials, options.max_launches),
   )
 
   // Shells expect a program to end by the signal that it received. This waits for main to return.
@@ -101,6 +103,16 @@ fn run(options: Options) -> u8 {
   io.write_stdout(text)
   io.print_error("The report and each launch's folder are in {folder.path}.")
   done.exit_code()
+}
+
+fn open_run(options: Options, plan: Plan, plan_folder: Text, cover: Cover) -> (RunFolder, Record) {
+  if options.resume is some(stopped) {
+    return run_folder.resume(stopped.path(), plan, plan_folder, cover)
+  }
+
+  header = Header { plan_folder, plan_words: plan.words, options: plan.space.options }
+  record = Record { header, trials: [] }
+  (run_folder.create(options.out?.path() else "launches", record), record)
 }
 
 // A plan that's there but isn't in any folder, such as a shell's pipe, gets the current one.
@@ -124,6 +136,7 @@ fn main() -> u8 {
     message = match e {
       BadPlan(bad) =>
         "{options.plan.path()}{bad.line_number.map(n => ":{n}") else ""}: {bad.message}"
+      Refusal(refusal) => refusal.message
       io.Error(failure) => failure.unquoted()
     }
 

@@ -2,12 +2,20 @@
 import file_details
 import io
 import tasks
+import ./cover { Cover }
 import ./evidence { Trial }
 import ./pauses { despite_pauses }
+import ./plan { Plan }
 import ./record { Record }
+import ./strategy
 
 // Other runners are kept out until this is dropped.
 pub type RunFolder { pub readonly path: Path, lock: io.Lock, record_size: Size }
+
+// Why an earlier run can't be picked up. Nothing has been changed.
+pub data Refusal { message: Text }
+
+pub fn refusal(folder: Path, reason: Str) -> Refusal { Refusal { message: "{folder}: {reason}" } }
 
 fn record_path(folder: Path) -> Path { "{folder}/record" }
 
@@ -44,6 +52,80 @@ fn make_draft(results: Path) -> Path {
     }
 
     return draft
+  }
+}
+
+// Takes over an earlier run, and makes its folder ready for the next launch.
+pub fn resume(path: Path, plan: Plan, plan_folder: Str, cover: Cover) -> (RunFolder, Record) {
+  lock = lock_or_refuse(path)
+  record = read_record(path)
+  if record.header.plan_folder != plan_folder {
+    fail refusal(path, "it began with a plan in another folder, {record.header.plan_folder}")
+  }
+
+  if record.header.plan_words != plan.words { fail refusal(path, "it began with a different plan") }
+  if not strategy.can_go_on(plan.space, cover, record.trials) {
+    fail refusal(path, "its record is damaged, since its launches don't fit the plan")
+  }
+
+  // This drops a half-written result, and syncs whatever the last runner didn't live to.
+  text = record.text()
+  despite_pauses(() => io.save(record_path(path), text))
+  despite_pauses(() => io.sync_parent(path))
+
+  cut_off = record.trials.size + 1
+  if io.exists("{path}/{cut_off}") {
+    aside = set_aside(path, cut_off, :stopped)
+    despite_pauses(() => io.sync(path))
+    io.print_error("launch {cut_off} was cut off, so it starts again (its files are in {aside})")
+  }
+
+  (RunFolder { path, lock, record_size: text.size }, record)
+}
+
+fn lock_or_refuse(path: Path) -> io.Lock {
+  folder = despite_pauses(() => io.Folder.open_to_edit(path))
+  despite_pauses(() => folder.lock(0s)) catch io.Error { reason: :busy, .. } {
+    fail refusal(path, "another runner is working on it")
+  }
+}
+
+fn read_record(path: Path) -> Record {
+  contents = despite_pauses(
+    () => io.read(record_path(path))
+  ) catch io.Error { reason: :missing, .. } {
+    fail refusal(path, "it has no record, so it isn't a run, or an older pairlaunch made it")
+  }
+
+  saved = record.parse(contents) else fail refusal(path, "its record is damaged")
+
+  // A launch only starts once the result before it is on disk, so no crash could have lost that.
+  next = saved.trials.size + 1
+  if io.exists("{path}/{next + 1}") {
+    fail refusal(path, "its record is damaged, since it has lost the result of launch {next}")
+  }
+
+  saved
+}
+
+// Why an attempt doesn't count.
+pub type Discard = paused | stopped
+
+// Moves an attempt's files to the first free name such as 7-paused-1, and returns that.
+pub fn set_aside(run_folder: Path, number: Int, why: Discard) -> Path {
+  var count = 0
+  loop {
+    count += 1
+    aside: Path = "{run_folder}/{number}-{why.name}-{count}"
+    io.rename_new(
+      "{run_folder}/{number}",
+      aside,
+      durable: false,
+    ) catch io.Error { reason: :exists, .. } {
+      continue
+    }
+
+    return aside
   }
 }
 

@@ -23,10 +23,12 @@ spec fn has_happened(trial: Trial) -> Bool {
 }
 
 // It doesn't fail, since whatever ends it, the launches up to then are worth reporting.
+// `earlier` has the results from before the run was resumed, which don't count toward the limit.
 pub fn run(
   launcher: Launcher,
   cover: Cover,
   edit folder: RunFolder,
+  earlier: [Trial],
   max_launches: Int?,
 ) -> Session {
   proved require every launch in cover.launches { launcher.plan.space.allows(launch) }
@@ -72,7 +74,7 @@ pub fn run(
     }
   }
 
-  var trials = List<Trial>()
+  var trials = copy earlier
   while strategy.next_launch(launcher.plan.space, cover, trials) is some(launch) {
     // There are only so many launches, so this is why the loop ends.
     invariant every each: Launch { times_tried(trials, each) <= 3 }
@@ -81,7 +83,10 @@ pub fn run(
       trials[at].launch == cover.launches[at]
     }
 
-    if trials.size == max_launches { return Session { trials, end: :out_of_launches } }
+    if trials.size - earlier.size == max_launches {
+      return Session { trials, end: :out_of_launches }
+    }
+
     proof trials_are_few(launcher.plan.space, trials)
     number = trials.size + 1
     outcome = launcher.run(launch, folder.path, number) catch e {
