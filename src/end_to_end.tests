@@ -3,7 +3,7 @@
 // tool, so a position that's turned into the wrong name can't fool both.
 import exec { Script, ScriptStep }
 import tasks
-import server/scenarios { read_file, run_command, start_command }
+import server/scenarios { power_loss, read_file, run_command, start_command }
 import ./main
 
 // Each value as a plan spells it, as the game should get it, and as the report should print it.
@@ -314,5 +314,59 @@ test "pauses change neither the report, nor the exit code, nor any launch's log"
     extra_attempts = Exec.calls.size - 2 * launch_count
     expect extra_attempts <= pauses.size
     expect process.stderr().lines().size == expected.stderr.lines().size + extra_attempts
+  })
+}
+
+// The time is in milliseconds.
+type Stop = limit(Limit) | signal(u16) | killed(u16) | power_cut(u16)
+type Stops = List<Stop> where it.size <= 4
+
+fn run_until(stop: Stop, arguments: Str) {
+  process = start_command(
+    if stop is :limit(most) { "{arguments} --max-launches {most}" } else { arguments }
+  )
+  if stop is :signal(time) | :killed(time) | :power_cut(time) {
+    _ = tasks.sleep(1ms * (time % 5000))
+  }
+
+  match stop {
+    :limit(_) => {}
+    :signal(_) => process.signal(:int)
+    :killed(_) => process.signal(:kill)
+    :power_cut(_) => if process.exit_code() is none { power_loss() }
+  }
+
+  expect process.wait_for_exit(1h) is not none
+}
+
+// Runs `arguments` twice, the second time with stops. `folder` is where that run should go.
+fn check_stops(arguments: Str, folder: Str, stops: [Stop]) {
+  expected = run_command(arguments)
+  var next = "{arguments}"
+  for stop in stops {
+    run_until(stop, next)
+    if read_file("{folder}/record") is not none { next = "plan --resume {folder}" }
+  }
+
+  result = run_command(next)
+  expect (result.exit_code, result.stdout) == (expected.exit_code, expected.stdout)
+  expect read_file("{folder}/report.txt") == expected.stdout
+}
+
+test "stops change neither the report nor the exit code, and each costs at most one launch" (
+  plan: DrawnPlan,
+  usual: Act,
+  odd: Act,
+  odd_pair: u8,
+  stops: Stops,
+) {
+  scenarios.run(main.main, autostart: false, files: [("plan", plan.text())], () => {
+    Exec.register("game", usual.script())
+    Exec.register("game", odd.script(), plan.pair(odd_pair).map(each => each.given()))
+    check_stops("plan", "launches/run-2", stops)
+
+    report = read_file("launches/run-2/report.txt") else ""
+    extra_attempts = Exec.calls.size - 2 * rows_under("Launches", report).size
+    expect 0 <= extra_attempts <= stops.count(stop => stop is not :limit(_))
   })
 }

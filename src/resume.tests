@@ -326,3 +326,50 @@ test "of runners that resume a run together, one carries it on" {
     expect results.sorted() == [(1, whole_report), (2, ""), (2, "")] and Exec.calls.size == 11
   })
 }
+
+fn has_run() -> Bool {
+  all_files().keys().any(name => name.contains("launches/run-1/"))
+}
+
+// The faults include a kill, a power cut and a failing disk at each file operation.
+test "whatever stops a run or its resumption, it can be carried on to the same end" {
+  with_game(() => {
+    is_resumed = each(false, true)
+    if is_resumed {
+      _ = run_command("plan --max-launches 2")
+      change_record(text => text[..text.size - 20])
+    }
+
+    first =
+      simulate(() => run_command("{if is_resumed { resume } else { "plan" }} --max-launches 2"))
+    (exit_code, report) = ending(if has_run() { resume } else { "plan" })
+
+    // Three faults are the game's own. Each is a failure like any other, which the run has to keep.
+    faults = ["killed by SIGKILL", "exited with 1", "not ready in time"]
+    rows = first.stdout.lines()
+    if rows.first_where(row => faults.any(fault => row.contains(fault))) is some(crash) {
+      expect report.lines().any(row => row.words().list() == crash.words().list())
+      expect exit_code == 1 and report.ends_with("14 cleared, 2 suspect, 0 untested.\n")
+    } else {
+      expect (exit_code, report) == (1, whole_report)
+    }
+  })
+}
+
+// Each call that may wait takes a few milliseconds here, so the pause falls inside each in turn.
+test "a long pause doesn't end a resumed run, whichever call it falls in" {
+  with_game(() => {
+    _ = run_command("plan --max-launches 2")
+    change_record(text => text[..text.size - 20])
+    process = start_command("{resume} --max-launches 1")
+    delay = each(0..=60)
+    _ = tasks.sleep(1ms * delay)
+    if delay == 60 { expect process.exit_code() is not none }
+
+    process.signal(:stop)
+    _ = tasks.sleep(1h)
+    process.signal(:cont)
+    expect process.wait_for_exit(1m) == 1
+    expect ending(resume) == (1, whole_report)
+  })
+}
