@@ -6,6 +6,12 @@ import ./space { Choice, Launch }
 // `rivals` were in just the same failures, so nothing tells them from `combination`.
 pub data Culprit { combination: List<Choice>, rivals: List<List<Choice>> }
 
+// The last is the best one to look into, since follow-ups have the least else wrong with them.
+pub fn Culprit.last_failure(self, trials: [Trial]) -> Size {
+  trials.find_last_where(trial => trial.launch.has_all(@combination))
+    else panic("a culprit has failed")
+}
+
 spec fn explains(culprits: [Culprit], launch: Launch) -> Bool {
   any culprit in culprits { launch.has_all(culprit.combination) }
 }

@@ -7,8 +7,9 @@ import ./space { Launch, Pair, Space }
 // How many launches are drafted for each one that's kept. More would barely shorten the series.
 const drafts_per_launch = 20
 
-// An allowed pair is impossible if every launch that holds it also holds a forbidden one.
-pub data Cover { launches: List<Launch>, impossible: Set<Pair> }
+// An allowed pair is impossible if every launch that holds it also holds a forbidden one. The
+// first `recheck_count` launches are there to recheck an earlier run.
+pub data Cover { launches: List<Launch>, impossible: Set<Pair>, recheck_count: Size = 0 }
 
 pub spec fn Cover.is_complete_for(self, space: Space) -> Bool {
   every pair: Pair {

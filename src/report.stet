@@ -78,10 +78,8 @@ fn culprit_rows(space: Space, trials: [Trial], culprit: Culprit) -> List<List<Te
   unnamed = culprit.rivals.size - max_rivals_named
   if unnamed > 0 { lines.push("  or {unnamed.with_noun("other", "others")}") }
 
-  // The last is the best one to look into, since follow-ups have the least else wrong with them.
   count = trials.count(trial => trial.launch.has_all(culprit.combination))
-  last = trials.find_last_where(trial => trial.launch.has_all(culprit.combination))
-    else panic("a culprit has failed")
+  last = culprit.last_failure(trials)
   how = trials[last].outcome.describe()
   lines.push("  failed {count.with_noun("time", "times")}, last in launch {last + 1}: {how}")
   lines.map(line => [line])
