@@ -3,7 +3,7 @@ stet 55 sha384:26ddffcae810c9e652173bd82c143449b901fbec22662ef3d37be99e9c436ea6b
 // All that this program may access. If its code needs more, stet check says what to add.
 limits src/main.stet
   // /proc says whether a launch is still running. The current folder's path is for a piped plan.
-  may read $1, /proc, .
+  may read $1, $--recheck, /proc, .
   may edit $--out, $--resume, launches
   // The plan names the program and its arguments, as a makefile would.
   may run anything

@@ -7,11 +7,12 @@ import ./cover { Cover }
 import ./launcher { Launcher, stop_signals, time_to_stop }
 import ./pauses { despite_pauses }
 import ./plan { BadPlan, Plan }
+import ./recheck { Recheck }
 import ./record { Header, Record }
 import ./report
-import ./run_folder { Refusal, RunFolder }
+import ./run_folder { Refusal, RunFolder, refusal }
 import ./session
-import ./space { Launch, Pair }
+import ./space { Launch, Pair, Space }
 
 // Nothing is started but through Launcher.run, which only takes an allowed launch.
 claim never uses programs except [Launcher.run]
@@ -23,13 +24,18 @@ data Options {
   plan: cli.File,
   out: cli.File?,              // keep each run's folders and report in DIR (default: launches)
   resume: cli.File?,           // carry on the run in the folder RUN
+  recheck: cli.File?,          // start a new run with the launches that the run in RUN blamed
   max_launches: LaunchLimit?,  // stop after N new launches
   dry_run: Bool,               // list the covering launches, and run nothing
 }
-  where resume is none or not dry_run, "--resume can't be given with --dry-run",
-    resume is none or out is none, "--resume can't be given with --out"
+  where resume is none or recheck is none, "--resume can't be given with --recheck",
+    resume is none or out is none, "--resume can't be given with --out",
+    resume is none or not dry_run, "--resume can't be given with --dry-run",
+    recheck is none or not dry_run, "--recheck can't be given with --dry-run"
 
-Options is cli.Cli { plan as "PLAN", out as "--out DIR", resume as "--resume RUN" }
+Options is cli.Cli {
+  plan as "PLAN", out as "--out DIR", resume as "--resume RUN", recheck as "--recheck RUN"
+}
 
 spec fn has_passed_with(pair: Pair) -> Bool {
   any Launcher.run(_, launch, _) returned outcome { launch.holds(pair) and outcome.passed() }
@@ -70,10 +76,10 @@ fn run(options: Options) -> u8 {
   }
 
   test_plan = plan.parse(despite_pauses(() => io.read_text(options.plan.path())))
-  series = cover.build(test_plan.space)
+  covering = cover.build(test_plan.space)
   if options.dry_run {
-    io.write_stdout(report.preview(test_plan.space, series))
-    if series.launches.is_empty() {
+    io.write_stdout(report.preview(test_plan.space, covering))
+    if covering.launches.is_empty() {
       return io.report(2, "pairlaunch: the forbidden pairs rule out every launch")
     }
 
@@ -81,7 +87,8 @@ fn run(options: Options) -> u8 {
   }
 
   plan_folder = folder_of(options.plan.path())
-  var (folder, record) = open_run(options, test_plan, plan_folder, series)
+  var (folder, record) = open_run(options, test_plan, plan_folder, covering)
+  series = recheck.series(record.header.rechecks, covering)
   launcher = Launcher { plan: test_plan, plan_folder }
   (done, signal) = sockets.until_signal(
     stop_signals,
@@ -92,7 +99,7 @@ fn run(options: Options) -> u8 {
   // Shells expect a program to end by the signal that it received. This waits for main to return.
   if signal is some(received) { Signals.exit_with_signal(received) }
 
-  text = report.full(test_plan.space, series, done)
+  text = report.full(test_plan.space, series, record.header.rechecks, done)
 
   // Each copy of the report is attempted, even if the other can't be written.
   despite_pauses(() => io.save("{folder.path}/report.txt", text)) catch e {
@@ -110,9 +117,22 @@ fn open_run(options: Options, plan: Plan, plan_folder: Text, cover: Cover) -> (R
     return run_folder.resume(stopped.path(), plan, plan_folder, cover)
   }
 
-  header = Header { plan_folder, plan_words: plan.words, options: plan.space.options }
+  results: Path = options.out?.path() else "launches"
+  var header = Header { plan_folder, plan_words: plan.words, options: plan.space.options }
+  if options.recheck is some(earlier) {
+    header.rechecks = rechecks_of(earlier.path(), plan.space, results)
+  }
+
   record = Record { header, trials: [] }
-  (run_folder.create(options.out?.path() else "launches", record), record)
+  (run_folder.create(results, record), record)
+}
+
+fn rechecks_of(earlier: Path, space: Space, results: Path) -> List<Recheck> {
+  record = run_folder.read(earlier)
+  rechecks = recheck.list(record.header.options, record.trials, space)
+  if rechecks.is_empty() { fail refusal(earlier, "it has no culprit to recheck") }
+  if io.is_within(results, earlier) { fail refusal(earlier, "the new run would go inside it") }
+  rechecks
 }
 
 // A plan that's there but isn't in any folder, such as a shell's pipe, gets the current one.
@@ -136,7 +156,7 @@ fn main() -> u8 {
     message = match e {
       BadPlan(bad) =>
         "{options.plan.path()}{bad.line_number.map(n => ":{n}") else ""}: {bad.message}"
-      Refusal(refusal) => refusal.message
+      Refusal(refused) => refused.message
       io.Error(failure) => failure.unquoted()
     }
 

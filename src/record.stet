@@ -3,10 +3,16 @@
 import crc
 import json { Json }
 import ./evidence { Trial }
+import ./recheck { Recheck }
 import ./space { Option, Space }
 
 // How the run began. Its launches go by positions in `options`.
-pub data Header { plan_folder: Text, plan_words: List<List<Text>>, options: List<Option> }
+pub data Header {
+  plan_folder: Text,
+  plan_words: List<List<Text>>,
+  options: List<Option>,
+  rechecks: List<Recheck> = [],
+}
 
 pub data Record { header: Header, trials: List<Trial> }
 

@@ -4,6 +4,7 @@ import unicode
 import ./blame { Culprit }
 import ./cover { Cover }
 import ./evidence { Coverage, Trial }
+import ./recheck { Recheck }
 import ./session { Session }
 import ./space { Launch, Pair, Space }
 
@@ -22,14 +23,18 @@ pub fn preview(space: Space, cover: Cover) -> Text {
     + "{pair_count(allowed.size)}.\n"
 }
 
-pub fn full(space: Space, cover: Cover, session: Session) -> Text {
+pub fn full(space: Space, cover: Cover, rechecks: [Recheck], session: Session) -> Text {
   coverage = evidence.coverage(space, session.trials)
   untested = coverage.untested.map(pair => pair_row(space, pair, why_untested(cover, pair)))
   section("Launches", launch_rows(space, session))
     + section("Cleared", coverage.cleared.map(pair => pair_row(space, pair, "")))
     + section("Untested", untested)
     + section("Suspect", coverage.suspect.map(pair => pair_row(space, pair, "")))
-    + findings(space, session.trials)
+    + findings(space, session.trials, cover.recheck_count)
+    + section("Rechecked", rechecks.map(recheck => [
+      recheck.culprit,
+      verdict(recheck, session.trials),
+    ]))
     + summary(coverage, session)
 }
 
@@ -48,8 +53,16 @@ fn launch_cells(space: Space, launch: Launch) -> List<Text> {
   launch.choices().map(choice => space.describe([choice]))
 }
 
-fn findings(space: Space, trials: [Trial]) -> Text {
-  if not trials.is_empty() and not trials.any(trial => trial.passed()) {
+// Rechecks come first, so a later launch with the same values is a follow-up.
+fn verdict(recheck: Recheck, trials: [Trial]) -> Text {
+  launch = recheck.launch else return "doesn't fit the plan"
+  at = trials.find_where(trial => trial.launch == launch) else return "not reached"
+  "{if trials[at].passed() { "passed" } else { "failed" }} in launch {at + 1}"
+}
+
+fn findings(space: Space, trials: [Trial], recheck_count: Size) -> Text {
+  // Rechecks may well all fail with nothing wrong in the plan.
+  if trials.size > recheck_count and not trials.any(trial => trial.passed()) {
     return "No launch passed, so no pair stands out. Check the command and the ready message.\n\n"
   }
 

@@ -223,7 +223,7 @@ test "a launch that's paused and cut off again and again keeps each attempt's fi
   })
 }
 
-fn change_record(change: fn(Str) -> Text) {
+pub fn change_record(change: fn(Str) -> Text) {
   write_file(
     "launches/run-1/record",
     change(read_file("launches/run-1/record") else panic("it ran")),

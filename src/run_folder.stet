@@ -6,6 +6,7 @@ import ./cover { Cover }
 import ./evidence { Trial }
 import ./pauses { despite_pauses }
 import ./plan { Plan }
+import ./recheck
 import ./record { Record }
 import ./strategy
 
@@ -57,14 +58,18 @@ fn make_draft(results: Path) -> Path {
 
 // Takes over an earlier run, and makes its folder ready for the next launch.
 pub fn resume(path: Path, plan: Plan, plan_folder: Str, cover: Cover) -> (RunFolder, Record) {
-  lock = lock_or_refuse(path)
+  lock = lock_or_refuse(path, is_shared: false)
   record = read_record(path)
   if record.header.plan_folder != plan_folder {
     fail refusal(path, "it began with a plan in another folder, {record.header.plan_folder}")
   }
 
   if record.header.plan_words != plan.words { fail refusal(path, "it began with a different plan") }
-  if not strategy.can_go_on(plan.space, cover, record.trials) {
+  if not strategy.can_go_on(
+    plan.space,
+    recheck.series(record.header.rechecks, cover),
+    record.trials,
+  ) {
     fail refusal(path, "its record is damaged, since its launches don't fit the plan")
   }
 
@@ -83,9 +88,17 @@ pub fn resume(path: Path, plan: Plan, plan_folder: Str, cover: Cover) -> (RunFol
   (RunFolder { path, lock, record_size: text.size }, record)
 }
 
-fn lock_or_refuse(path: Path) -> io.Lock {
-  folder = despite_pauses(() => io.Folder.open_to_edit(path))
-  despite_pauses(() => folder.lock(0s)) catch io.Error { reason: :busy, .. } {
+// Reads an earlier run, and leaves it as it is.
+pub fn read(path: Path) -> Record {
+  _lock = lock_or_refuse(path, is_shared: true)
+  read_record(path)
+}
+
+fn lock_or_refuse(path: Path, is_shared: Bool) -> io.Lock {
+  despite_pauses(() => {
+    folder = if is_shared { io.Folder.open_to_read(path) } else { io.Folder.open_to_edit(path) }
+    folder.lock(0s, is_shared)
+  }) catch io.Error { reason: :busy, .. } {
     fail refusal(path, "another runner is working on it")
   }
 }

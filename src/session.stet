@@ -106,8 +106,7 @@ pub fn run(
       return Session { trials, end: :broke("launch {number} couldn't be recorded: {e.unquoted()}") }
     }
 
-    place = if number <= cover.launches.size { "of {cover.launches.size}" } else { "(follow-up)" }
-    io.print_error("launch {number} {place}: {outcome.describe()}")
+    io.print_error("launch {number} {place_in(cover, number)}: {outcome.describe()}")
   }
 
   // A program that was never started mustn't seem to have passed.
@@ -116,6 +115,11 @@ pub fn run(
   }
 
   Session { trials, end: :finished }
+}
+
+fn place_in(cover: Cover, number: Int) -> Text {
+  if number > cover.launches.size { return "(follow-up)" }
+  "of {cover.launches.size}" + if number <= cover.recheck_count { " (recheck)" } else { "" }
 }
 
 pub fn Session.exit_code(self) -> u8 {

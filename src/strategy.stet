@@ -29,9 +29,10 @@ pub fn next_launch(space: Space, cover: Cover, trials: [Trial]) -> Launch? {
   follow_up.next_launch(space, trials) else narrowing.next_launch(space, trials)
 }
 
-// Whether a run that's had these launches can be carried on: they're allowed, they begin with the
-// series, and none has had a fourth try.
+// Whether a run that's had these launches can be carried on: they and the series are allowed,
+// they begin with the series, and none has had a fourth try.
 pub fn can_go_on(space: Space, cover: Cover, trials: [Trial]) -> Bool {
+  if not cover.launches.all(launch => space.allows(launch)) { return false }
   for at, trial in trials {
     if not space.allows(trial.launch) { return false }
     if cover.launches.get(at) is some(planned) and trial.launch != planned { return false }
