@@ -3,7 +3,7 @@
 // tool, so a position that's turned into the wrong name can't fool both.
 import exec { Script, ScriptStep }
 import tasks
-import server/scenarios { power_loss, read_file, run_command, start_command }
+import server/scenarios { power_loss, read_file, run_command, start_command, write_file }
 import ./main
 
 // Each value as a plan spells it, as the game should get it, and as the report should print it.
@@ -342,10 +342,15 @@ fn run_until(stop: Stop, arguments: Str) {
 // Runs `arguments` twice, the second time with stops. `folder` is where that run should go.
 fn check_stops(arguments: Str, folder: Str, stops: [Stop]) {
   expected = run_command(arguments)
+  launch_count = Exec.calls.size
   var next = "{arguments}"
   for stop in stops {
     run_until(stop, next)
-    if read_file("{folder}/record") is not none { next = "plan --resume {folder}" }
+
+    // A stop can come before the run's folder is on disk, but only if nothing has been launched.
+    has_begun = read_file("{folder}/record") is not none
+    expect has_begun or Exec.calls.size == launch_count
+    next = if has_begun { "plan --resume {folder}" } else { arguments }
   }
 
   result = run_command(next)
@@ -368,5 +373,79 @@ test "stops change neither the report nor the exit code, and each costs at most 
     report = read_file("launches/run-2/report.txt") else ""
     extra_attempts = Exec.calls.size - 2 * rows_under("Launches", report).size
     expect 0 <= extra_attempts <= stops.count(stop => stop is not :limit(_))
+  })
+}
+
+// The culprits that a report names, each with the values of its "last in launch N".
+fn culprits_in(report: Str, launches: [Received]) -> List<(Text, List<Setting>)> {
+  rows_under("Most likely responsible", report)
+    .filter(row => row.has('=') and not row.starts_with("or "))
+    .map(row => {
+      last = launches.last_where(launch => launch.is_named_by(row)) else panic("it ran")
+      (row, copy last.settings)
+    })
+}
+
+// The later plan has its values in another order, and may have other options, values and forbidden
+// pairs.
+fn DrawnPlan.edited(self, edits: DrawnPlan, is_changed: Bool) -> DrawnPlan {
+  if not is_changed { return self }
+  options = List.filled_by(
+    if edits.forbids_first { edits.options.size } else { @options.size },
+    at => {
+      earlier = @options.get(at) else edits.options[at]
+      DrawnOption { ..earlier, values: (earlier.values.reversed() + [Value.on]).last_items(3) }
+    },
+  )
+
+  DrawnPlan { ..edits, options }
+}
+
+test "a recheck launches the culprits and then the series, and only its own launches count" (
+  plan: DrawnPlan,
+  edits: DrawnPlan,
+  is_changed: Bool,
+  game: Game,
+  limit: Limit,
+  is_fixed: Bool,
+  stops: Stops,
+) {
+  scenarios.run(main.main, autostart: false, files: [("plan", plan.text())], () => {
+    game.install(plan)
+    old_report = run_command("plan --max-launches {limit}").stdout
+    old_count = Exec.calls.size
+    culprits = culprits_in(old_report, List.filled_by(old_count, at => game.received(plan, at)))
+
+    later = plan.edited(edits, is_changed)
+    write_file("plan", later.text().replace("run game", "run later"))
+    act: Act = if is_fixed { :plays } else { :crashes }
+    Exec.register("later", act.script())
+    result = run_command("plan --recheck launches/run-1")
+    if culprits.is_empty() {
+      expect (result.exit_code, result.stdout, Exec.calls.size) == (2, "", old_count)
+      return
+    }
+
+    launches = List.filled_by(Exec.calls.size - old_count, at => {
+      Received { ..game.received(later, old_count + at), act }
+    })
+
+    allowed = later.allowed_launches()
+    rechecks = Set.of(culprits.map(each => each.1).filter(each => allowed.has(each))).keys()
+    expect rows_under("Rechecked", result.stdout) == culprits.map(((culprit, settings)) => {
+      at = rechecks.find(settings) else return "{culprit} doesn't fit the plan"
+      "{culprit} {if is_fixed { "passed" } else { "failed" }} in launch {at + 1}"
+    })
+
+    first = rechecks.map(each => printed(each))
+    series = first + rows_under("Launches", run_command("plan --dry-run").stdout)
+      .filter(row => not first.has(row))
+    expect launches.map(each => printed(each.settings)).first_items(series.size) == series
+    expect launches.all(launch => launches.count(each => each.settings == launch.settings) <= 3)
+    expect result.stderr.count("(recheck)") == rechecks.size
+    check_pairs(later, launches, true, result.stdout)
+    expect result.exit_code == expected_code(not allowed.is_empty(), not is_fixed, true)
+
+    check_stops("plan --recheck launches/run-1", "launches/run-4", stops)
   })
 }

@@ -310,9 +310,10 @@ fn recorded_count() -> Int? {
 
 test "each result is on disk before the next launch starts" {
   with_tool(() => {
+    Exec.register("game", Script { steps: [:stdout("Main menu\n"), :sleep(5ms)] })
     started = each(1..=5)
-    _ = start_command("plan")
-    while Exec.calls.size < started { _ = tasks.sleep(1ms) }
+    process = start_command("plan")
+    while Exec.calls.size < started and process.exit_code() is none { _ = tasks.sleep(1ms) }
     power_loss()
     expect recorded_count() == started - 1
   })

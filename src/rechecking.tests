@@ -166,7 +166,7 @@ test "a pair that passed before isn't cleared, and 'No launch passed' waits for 
 test "a run with no report can be rechecked, and so can a recheck" {
   with_game(() => {
     process = start_command("plan")
-    while Exec.calls.size < 4 { _ = tasks.sleep(10ms) }
+    while Exec.calls.size < 4 and process.exit_code() is none { _ = tasks.sleep(10ms) }
     process.signal(:kill)
     expect process.wait_for_exit(1m) == 137 and read_file("launches/run-1/report.txt") is none
 

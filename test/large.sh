@@ -30,3 +30,12 @@ expect_text out '19,461 allowed pairs: 19,264 cleared, 197 suspect, 0 untested.'
 [ "$(grep -c '^  o[0-9]*=. o[0-9]*=.$' out)" = $((19461 + 2)) ] || fail 'pairs are missing'
 printf '  %s\n' 'o1=1 o7=2' 'o20=3' 'o3=0 o30=4' > expected
 sed -n '/^Most likely/,/^$/p' out | grep '^  o' | LC_ALL=C sort | diff expected -
+
+# The same run in three parts, and then a recheck of it.
+mv out unbroken
+expect_exit 1 "$PROGRAM" plan --max-launches 30
+expect_exit 1 "$PROGRAM" plan --resume launches/run-2 --max-launches 40
+expect_exit 1 "$PROGRAM" plan --resume launches/run-2
+diff unbroken out
+expect_exit 1 "$PROGRAM" plan --recheck launches/run-2 --max-launches 3
+[ "$(grep -c '  failed in launch [123]$' out)" = 3 ] || fail "a culprit wasn't rechecked"

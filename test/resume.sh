@@ -57,6 +57,8 @@ keeps_others_out() {
   snapshot > before
   expect_exit 2 "$PROGRAM" plan --resume "$run"
   expect_text err 'another runner is working on it'
+  expect_exit 2 "$PROGRAM" plan --recheck "$run"
+  expect_text err 'another runner is working on it'
   snapshot | diff before -
   kill -CONT $runner
   expect_exit 1 wait $runner
@@ -78,10 +80,28 @@ goes_by_any_path() {
   diff ../../unbroken/run-1/report.txt out
 }
 
+# The earlier run is outside the current folder, and can only be read.
+is_rechecked() {
+  write_game
+  run=$PWD/unbroken/run-1
+  chmod -R a-w "$run"
+  snapshot > before
+  sed -i 's/!= 22/!= 0/' game
+  mkdir elsewhere
+  (
+    cd elsewhere
+    expect_exit 0 "$PROGRAM" ../plan --recheck "$run"
+    expect_text launches/run-1/report.txt '  a=2 b=2  passed in launch 1'
+  )
+  snapshot | diff before -
+  chmod -R u+w "$run"
+}
+
 start survives INT 130
 start survives TERM 143
 start survives KILL 137
 start keeps_others_out
 start goes_by_any_path
+start is_rechecked
 
 wait_for_cases
