@@ -4,6 +4,7 @@ import io
 import sockets
 import system
 import ./cover { Cover }
+import ./evidence { Trial }
 import ./launcher { Launcher, stop_signals, time_to_stop }
 import ./pauses { despite_pauses }
 import ./plan { BadPlan, Plan }
@@ -13,6 +14,7 @@ import ./report
 import ./run_folder { Refusal, RunFolder, refusal }
 import ./session
 import ./space { Launch, Pair, Space }
+import ./strategy
 
 // Nothing is started but through Launcher.run, which only takes an allowed launch.
 claim never uses programs except [Launcher.run]
@@ -37,17 +39,48 @@ Options is cli.Cli {
   plan as "PLAN", out as "--out DIR", resume as "--resume RUN", recheck as "--recheck RUN"
 }
 
+// Whether the trial is this run's own: it was launched just now, or before the run was resumed.
+spec fn is_own(trial: Trial) -> Bool { session.has_happened(trial) or was_resumed_with(trial) }
+
+spec fn was_resumed_with(trial: Trial) -> Bool {
+  any run_folder.resume(_, _, _, _) returned resumed { resumed.1.trials.has(trial) }
+}
+
 spec fn has_passed_with(pair: Pair) -> Bool {
-  any Launcher.run(_, launch, _) returned outcome { launch.holds(pair) and outcome.passed() }
+  (any Launcher.run(_, launch, _) returned outcome { launch.holds(pair) and outcome.passed() })
+    or any run_folder.resume(_, _, _, _) returned resumed {
+      evidence.is_cleared(resumed.1.trials, pair)
+    }
+}
+
+spec fn has_any_result() -> Bool {
+  Launcher.run returned _
+    or any run_folder.resume(_, _, _, _) returned resumed { not resumed.1.trials.is_empty() }
+}
+
+spec fn have_all_passed() -> Bool {
+  (every Launcher.run(_, _, _) returned outcome { outcome.passed() })
+    and every run_folder.resume(_, _, _, _) returned resumed {
+      every trial in resumed.1.trials { trial.outcome.passed() }
+    }
 }
 
 fn run(options: Options) -> u8 {
   claim if options.dry_run { Launcher.run never called }
+  claim if fails Refusal(_) {
+    Launcher.run never called and run_folder.create never called and report.full never called
+  }
+
+  // The report only counts the run's own launches, and never those of a run that it rechecks.
+  claim if options.resume is none { run_folder.resume never called }
+  claim before report.full(_, _, _, done) {
+    every trial in done.trials { is_own(trial) }
+  }
 
   // Exit code 0 promises that the program was launched, that no launch failed, and that each pair
   // that the plan lets any launch hold was in one that passed.
   claim if succeeds and result == 0 and not options.dry_run {
-    Launcher.run returned _ and every Launcher.run(_, _, _) returned outcome { outcome.passed() }
+    has_any_result() and have_all_passed()
   }
 
   claim if succeeds and result == 0 and not options.dry_run {
@@ -59,8 +92,11 @@ fn run(options: Options) -> u8 {
   }
 
   // A healthy program does get 0, unless there's a limit or the results can't be written.
-  claim if succeeds and result != 0 and options.max_launches is none and Launcher.run called {
-    Launcher.run failed _ or any Launcher.run(_, _, _) returned outcome { not outcome.passed() }
+  claim if succeeds and result != 0 and options.max_launches is none {
+    not has_any_result()
+      or Launcher.run failed _
+      or RunFolder.add_result failed _
+      or not have_all_passed()
   }
 
   // Even a dry run only exits with 0 if the plan allows a launch.
@@ -113,6 +149,14 @@ fn run(options: Options) -> u8 {
 }
 
 fn open_run(options: Options, plan: Plan, plan_folder: Text, cover: Cover) -> (RunFolder, Record) {
+  proved require every launch in cover.launches { plan.space.allows(launch) }
+  proved require cover.launches.all_distinct(launch => launch)
+  claim if succeeds {
+    if recheck.series(result.1.header.rechecks, cover) returns series {
+      strategy.is_on_course(plan.space, series, result.1.trials)
+    }
+  }
+
   if options.resume is some(stopped) {
     return run_folder.resume(stopped.path(), plan, plan_folder, cover)
   }
@@ -128,6 +172,12 @@ fn open_run(options: Options, plan: Plan, plan_folder: Text, cover: Cover) -> (R
 }
 
 fn rechecks_of(earlier: Path, space: Space, results: Path) -> List<Recheck> {
+  claim if succeeds {
+    every each in result {
+      if each.launch is some(launch) { space.allows(launch) }
+    }
+  }
+
   record = run_folder.read(earlier)
   rechecks = recheck.list(record.header.options, record.trials, space)
   if rechecks.is_empty() { fail refusal(earlier, "it has no culprit to recheck") }

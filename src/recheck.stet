@@ -10,6 +10,11 @@ pub data Recheck { culprit: Text, launch: Launch? }
 
 // Has one for each culprit of the run that had these options and trials, in its report's order.
 pub fn list(options: [Option], trials: [Trial], space: Space) -> List<Recheck> {
+  claim result.size == blame.culprits(trials).size
+  claim every recheck in result {
+    if recheck.launch is some(launch) { space.allows(launch) }
+  }
+
   earlier = Space { options, forbidden: Set() }
   blame.culprits(trials).map(culprit => Recheck {
     culprit: earlier.describe(culprit.combination),
@@ -18,6 +23,20 @@ pub fn list(options: [Option], trials: [Trial], space: Space) -> List<Recheck> {
 }
 
 fn match_by_name(options: [Option], launch: Launch, space: Space) -> Launch? {
+  require launch.values.size == options.size
+  require every at, value in launch.values { value < options[at].values.size }
+  claim if result is some(matched) { space.allows(matched) }
+
+  // Each option has the value of the same name as before.
+  claim if result is some(matched) {
+    every at, option in space.options {
+      any was_at, was in options {
+        was.name == option.name
+          and was.values[launch.values[was_at]] == option.values[matched.values[at]]
+      }
+    }
+  }
+
   if options.size != space.options.size { return none }
   var values = List<Size>()
   for option in space.options {
@@ -31,6 +50,21 @@ fn match_by_name(options: [Option], launch: Launch, space: Space) -> Launch? {
 
 // The rechecks, and then the covering series, with no launch twice.
 pub fn series(rechecks: [Recheck], cover: Cover) -> Cover {
+  claim result.recheck_count <= result.launches.size
+  claim every launch: Launch {
+    result.launches[..result.recheck_count].has(launch)
+      == any recheck in rechecks { recheck.launch == launch }
+  }
+
+  claim every launch: Launch {
+    result.launches.has(launch)
+      == (cover.launches.has(launch) or any recheck in rechecks { recheck.launch == launch })
+  }
+
+  claim if cover.launches.all_distinct(launch => launch) {
+    result.launches.all_distinct(launch => launch)
+  }
+
   var first = List<Launch>()
   for recheck in rechecks {
     if recheck.launch is some(launch) { first.push_unique(launch) }

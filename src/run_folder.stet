@@ -58,6 +58,20 @@ fn make_draft(results: Path) -> Path {
 
 // Takes over an earlier run, and makes its folder ready for the next launch.
 pub fn resume(path: Path, plan: Plan, plan_folder: Str, cover: Cover) -> (RunFolder, Record) {
+  claim if succeeds {
+    result.1.header.plan_words == plan.words
+      and result.1.header.plan_folder == plan_folder
+      and strategy.is_on_course(
+        plan.space,
+        recheck.series(result.1.header.rechecks, cover),
+        result.1.trials,
+      )
+  }
+
+  // The results are those of this run's own record, and a refusal changes nothing.
+  claim if succeeds { last read_record(path) returned saved and saved == result.1 }
+  claim if fails Refusal(_) { io.save never called and set_aside never called }
+
   lock = lock_or_refuse(path, is_shared: false)
   record = read_record(path)
   if record.header.plan_folder != plan_folder {
@@ -144,6 +158,8 @@ pub fn set_aside(run_folder: Path, number: Int, why: Discard) -> Path {
 
 // The result is safely on disk when this returns, even if a signal is stopping the run.
 pub fn RunFolder.add_result(edit self, number: Int, trial: Trial) {
+  claim if succeeds { last io.Appender.sync returned _ }
+
   line = record.result_line(number, trial)
   tasks.uncanceled(forever, () => despite_pauses(() => {
     var file = io.open_appender(record_path(@path))

@@ -16,7 +16,7 @@ pub type End = finished | out_of_launches | interrupted | broke(Text)
 
 pub data Session { trials: List<Trial>, end: End }
 
-spec fn has_happened(trial: Trial) -> Bool {
+pub spec fn has_happened(trial: Trial) -> Bool {
   any Launcher.run(_, launch, _) returned outcome {
     trial.launch == launch and trial.outcome == outcome
   }
@@ -31,7 +31,7 @@ pub fn run(
   earlier: [Trial],
   max_launches: Int?,
 ) -> Session {
-  proved require every launch in cover.launches { launcher.plan.space.allows(launch) }
+  proved require strategy.is_on_course(launcher.plan.space, cover, earlier)
   proved require cover.is_complete_for(launcher.plan.space)
   proved require cover.launches.all_distinct(launch => launch)
 
@@ -43,20 +43,46 @@ pub fn run(
   claim every launch: Launch { times_tried(result.trials, launch) <= 3 }
 
   // The trials are what really happened: none is made up, and none is left out.
-  claim every trial in result.trials { has_happened(trial) }
+  claim result.trials.size >= earlier.size and result.trials[..earlier.size] == earlier
+  claim every trial in result.trials[earlier.size..] { has_happened(trial) }
   claim every Launcher.run(_, launch, _) returned outcome {
     result.trials.has(Trial { launch, outcome })
   }
 
   // Nor is a repeat dropped or counted twice. Only a last launch with no outcome has no trial.
-  claim Launcher.run.calls.size == result.trials.size + if Launcher.run failed _ { 1 } else { 0 }
+  claim Launcher.run.calls.size
+    == result.trials.size - earlier.size + if Launcher.run failed _ { 1 } else { 0 }
 
-  // The limit is kept, and a run only stops early at it, or at a launch with no outcome, or because
-  // there's nothing to launch.
+  // The numbering goes on, and each result is recorded before the next launch starts.
+  claim before Launcher.run(_, _, _, number) {
+    number == earlier.size + Launcher.run.calls.size + 1
+      and RunFolder.add_result.calls.size == Launcher.run.calls.size
+      and RunFolder.add_result never failed
+  }
+
+  claim RunFolder.add_result.calls.size == result.trials.size - earlier.size
+  claim before RunFolder.add_result(_, number, trial) {
+    last Launcher.run(_, trial.launch, _, number) returned trial.outcome
+  }
+
+  // What's launched next, and whether the run is over, only depend on the results so far. So it
+  // makes no difference where the run was stopped.
+  claim every at in earlier.size..result.trials.size {
+    strategy.next_launch(launcher.plan.space, cover, result.trials[..at])
+      == result.trials[at].launch
+  }
+
+  claim if result.end is :finished {
+    strategy.next_launch(launcher.plan.space, cover, result.trials) is none
+  }
+
+  // The limit is kept, and a run only stops early at it, at a launch with no outcome, at a result
+  // that can't be recorded, or because there's nothing to launch.
   claim if max_launches is some(limit) and limit >= 0 { Launcher.run.calls.size <= limit }
   claim result.end is :finished
-    or result.trials.size == max_launches
+    or result.trials.size - earlier.size == max_launches
     or Launcher.run failed _
+    or RunFolder.add_result failed _
     or (cover.launches.is_empty() and result.trials.is_empty())
 
   // A run that finishes has started the program, and has tried every pair that can be launched.
@@ -78,7 +104,7 @@ pub fn run(
   while strategy.next_launch(launcher.plan.space, cover, trials) is some(launch) {
     // There are only so many launches, so this is why the loop ends.
     invariant every each: Launch { times_tried(trials, each) <= 3 }
-    invariant Launcher.run.calls.size == trials.size
+    invariant Launcher.run.calls.size == trials.size - earlier.size
     invariant every at in 0..min(trials.size, cover.launches.size) {
       trials[at].launch == cover.launches[at]
     }

@@ -29,9 +29,21 @@ pub fn next_launch(space: Space, cover: Cover, trials: [Trial]) -> Launch? {
   follow_up.next_launch(space, trials) else narrowing.next_launch(space, trials)
 }
 
-// Whether a run that's had these launches can be carried on: they and the series are allowed,
-// they begin with the series, and none has had a fourth try.
+// The series and the launches so far are allowed, the launches begin with the series, and none has
+// had a fourth try.
+pub spec fn is_on_course(space: Space, cover: Cover, trials: [Trial]) -> Bool {
+  (every launch in cover.launches { space.allows(launch) })
+    and (every trial in trials { space.allows(trial.launch) })
+    and (every at in 0..min(trials.size, cover.launches.size) {
+      trials[at].launch == cover.launches[at]
+    })
+    and (every launch: Launch { evidence.times_tried(trials, launch) <= 3 })
+}
+
+// Whether a run that's had these launches can be carried on.
 pub fn can_go_on(space: Space, cover: Cover, trials: [Trial]) -> Bool {
+  claim result == is_on_course(space, cover, trials)
+
   if not cover.launches.all(launch => space.allows(launch)) { return false }
   for at, trial in trials {
     if not space.allows(trial.launch) { return false }
