@@ -23,7 +23,8 @@
 11. Cutting a log never changes a verdict, and never loses the start or the end of the output.
 12. If the game behaves the same, a run that's stopped and resumed, anywhere and however often, ends
     with the same report and exit code as an unbroken one.
-13. Each result is safely on disk before the next launch starts, and no attempt's files are lost.
+13. Each result is safely on disk before the next launch starts, and resuming never loses an earlier
+    attempt's files.
 14. Only one runner works on a run at a time. A refusal launches and changes nothing, and a recheck
     never changes the run that it rechecks.
 
