@@ -72,9 +72,10 @@ pub fn run(
       == result.trials[at].launch
   }
 
-  claim if result.end is :finished {
-    strategy.next_launch(launcher.plan.space, cover, result.trials) is none
-  }
+  claim (result.end is :finished)
+    == (strategy.next_launch(launcher.plan.space, cover, result.trials) is none
+      and not result.trials.is_empty()
+      and RunFolder.add_result never failed)
 
   // The limit is kept, and a run only stops early at it, at a launch with no outcome, at a result
   // that can't be recorded, or because there's nothing to launch.
