@@ -331,6 +331,15 @@ fn has_run() -> Bool {
   all_files().keys().any(name => name.contains("launches/run-1/"))
 }
 
+fn verdicts_in(text: Str) -> List<Text> {
+  saved = record.parse(text) else panic("no fault damages a record")
+  saved.trials.map(trial => trial.outcome.describe())
+}
+
+fn is_games_fault(text: Str) -> Bool {
+  ["killed by SIGKILL", "exited with 1", "not ready in time"].any(fault => text.contains(fault))
+}
+
 // The faults include a kill, a power cut and a failing disk at each file operation.
 test "whatever stops a run or its resumption, it can be carried on to the same end" {
   with_game(() => {
@@ -342,13 +351,17 @@ test "whatever stops a run or its resumption, it can be carried on to the same e
 
     first =
       simulate(() => run_command("{if is_resumed { resume } else { "plan" }} --max-launches 2"))
+    recorded = read_file("launches/run-1/record").map(text => verdicts_in(text)) else []
     (exit_code, report) = ending(if has_run() { resume } else { "plan" })
 
-    // Three faults are the game's own. Each is a failure like any other, which the run has to keep.
-    faults = ["killed by SIGKILL", "exited with 1", "not ready in time"]
-    rows = first.stdout.lines()
-    if rows.first_where(row => faults.any(fault => row.contains(fault))) is some(crash) {
-      expect report.lines().any(row => row.words().list() == crash.words().list())
+    // Three faults are the game's own. Each is a failure like any other, which the run has to keep
+    // once it's recorded.
+    if is_games_fault(first.stdout) and not first.stdout.contains("couldn't be recorded") {
+      expect recorded.any(verdict => is_games_fault(verdict))
+    }
+
+    if recorded.any(verdict => is_games_fault(verdict)) {
+      for at, verdict in recorded { expect report.lines()[at + 1].ends_with(verdict) }
       expect exit_code == 1 and report.ends_with("14 cleared, 2 suspect, 0 untested.\n")
     } else {
       expect (exit_code, report) == (1, whole_report)
