@@ -1,8 +1,7 @@
 # Notes
 
 ## Open questions
-- A recheck's new run goes in the usual place, and RUN is left as it is. What if the usual place is
-  inside RUN, as with `--out RUN`? For now that's refused, since it can't do both.
+None.
 
 ## Rules that must always hold
 1. No launch contains a forbidden pair.
@@ -11,7 +10,8 @@
 3. Every allowed pair is listed once, as cleared, suspect or untested.
 4. One crash doesn't hide other pairs: every pair that can be launched is launched, and the pairs of
    a failed launch get another chance.
-5. A launch passes only if it printed the ready message in time, and didn't crash.
+5. A launch passes only if it printed the ready message in time, didn't crash, and logged none of
+   the plan's fatal texts. So one that logged a fatal text never clears a pair.
 6. No launch affects the next: each has a fresh folder, and leaves no process behind.
 7. Nothing that was in a passing launch is blamed. Once anything has passed, each failure is blamed
    on something or is reported as unreliable.
@@ -27,6 +27,7 @@
     attempt's files.
 14. Only one runner works on a run at a time. A refusal launches and changes nothing, and a recheck
     never changes the run that it rechecks.
+15. No launch is reported as logging a text that it didn't.
 
 ## Other rules
 - Launches run one at a time, since games compete for the display and the GPU.
@@ -58,7 +59,11 @@
 - A paused attempt is stopped like any launch. If a signal also stopped the run, it's an interrupted
   launch, and its folder keeps the plain number. Otherwise its `command.sh` still makes its fresh
   folder under that number.
-- A log also has what the launch printed while it was being stopped.
+- A log also has what the launch printed while it was being stopped, and what its helpers printed.
+  A fatal text counts there too.
+- A fatal text counts in the part of a long log that's left out (rule 11). The runner's own line
+  `[bytes left out: N]` is never matched (rule 15).
+- A fatal text in an attempt that was paused or cut off is thrown away with that attempt.
 - While a flood lasts, its log has the first 8,000,000 bytes. It stays so if the runner is killed
   outright, as by SIGKILL, since the end of the output is held in memory.
 - A launch has no input. It inherits the runner's variables, but the XDG folders for settings, data,
@@ -77,3 +82,4 @@
 - A recheck takes its culprits from RUN's record, since `report.txt` may be missing or out of date.
   It only works on RUN while it reads that, and several may do so at once.
 - A follow-up isn't a recheck, even if it has the same values.
+- A recheck whose new run would land inside RUN, as with `--out RUN`, is refused.
