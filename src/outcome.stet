@@ -1,21 +1,30 @@
 // Decides whether a launch passed, from what it printed and how it ended.
 import unix { SignalKind }
+import ./space { spell }
 
 // `stopped` means that it was still running when its time was up, and was stopped from here.
 pub type Ending = exited(Int) | killed(Int) | stopped
 
-pub data Outcome { was_ready: Bool, ending: Ending }
+// `logged` is the first of the plan's fatal texts that it printed, if it printed any.
+pub data Outcome { was_ready: Bool, ending: Ending, logged: Text? = none }
 
 pub fn Outcome.passed(self) -> Bool {
   // Neither a launch that never got ready nor one that crashed can pass.
   claim if not @was_ready or @ending is :killed(_) { not result }
   claim if @ending is :exited(code) and code != 0 { not result }
 
-  // One that got ready passes if it then quit cleanly, or was still running.
-  claim if @was_ready and (@ending == :exited(0) or @ending == :stopped) { result }
+  // Nor can one that logged a fatal text.
+  claim if @logged is not none { not result }
 
-  @was_ready and @ending is :exited(0) | :stopped
+  // Any other that got ready passes if it then quit cleanly, or was still running.
+  claim if @was_ready and @logged is none and (@ending == :exited(0) or @ending == :stopped) {
+    result
+  }
+
+  @ran_well() and @logged is none
 }
+
+fn Outcome.ran_well(self) -> Bool { @was_ready and @ending is :exited(0) | :stopped }
 
 // Whether a signal comes from a fault in the program, and not from being stopped.
 pub fn is_crash(signal: Int) -> Bool {
@@ -24,6 +33,10 @@ pub fn is_crash(signal: Int) -> Bool {
 
 pub fn Outcome.describe(self) -> Text {
   if @passed() { return "passed" }
+
+  // A fatal text is only named if nothing else went wrong.
+  if @ran_well() and @logged is some(text) { return "logged {spell(text)}" }
+
   moment = if @was_ready { "after it was ready" } else { "before it was ready" }
   match @ending {
     :exited(code) => "exited with {code} {moment}"

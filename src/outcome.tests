@@ -10,6 +10,20 @@ test described {
   false, :killed(32) => "killed by signal 32 before it was ready"
 }
 
+fn described_with(text: Str, was_ready: Bool, ending: Ending) -> Text {
+  Outcome { was_ready, ending, logged: text }.describe()
+}
+
+test described_with {
+  "FATAL", true, :stopped    => "logged FATAL"
+  "no GPU", true, :exited(0) => "logged 'no GPU'"
+  "\nE:", true, :stopped     => `logged $'\x0aE:'`
+  "FATAL", true, :exited(3)  => "exited with 3 after it was ready"
+  "FATAL", true, :killed(11) => "killed by SIGSEGV after it was ready"
+  "FATAL", false, :stopped   => "not ready in time"
+  "FATAL", false, :exited(0) => "exited with 0 before it was ready"
+}
+
 test is_crash {
   4  => true
   5  => true

@@ -190,6 +190,32 @@ test "a run is carried on in its folder, and the limit only counts new launches"
   })
 }
 
+// As it was written before results could have a fatal text.
+const older_record = [
+  `a34b3ce4 {"header":{"plan_folder":"/here","plan_words":[["option","language","en","de","ja"],`,
+  `["option","subtitles","off","large"],["option","save","local","cloud"],`,
+  `["run","game","{language}","{subtitles}","{save}"],["ready","up"]],`,
+  `"options":[{"name":"language","values":["en","de","ja"]},`,
+  `{"name":"subtitles","values":["off","large"]},{"name":"save","values":["local","cloud"]}],`,
+  `"rechecks":[]}}` + "\n",
+  `8cfc5188 {"result":{"launch":{"values":[2,0,1]},`,
+  `"outcome":{"was_ready":true,"ending":"stopped"}}}` + "\n",
+  `7936e63d {"result":{"launch":{"values":[1,1,1]},`,
+  `"outcome":{"was_ready":false,"ending":{"exited":4}}}}` + "\n",
+  `74510757 {"result":{"launch":{"values":[1,0,0]},`,
+  `"outcome":{"was_ready":true,"ending":"stopped"}}}` + "\n",
+].join("")
+
+test "a run from before there were fatal texts can be rechecked and resumed" {
+  with_game(() => {
+    write_file("launches/run-1/record", older_record)
+    expect run_command("plan --recheck launches/run-1").stdout
+      .contains("Rechecked:\n  subtitles=large  failed in launch 1\n")
+    expect ending(resume) == (1, whole_report)
+    expect (read_file("launches/run-1/record") else "").starts_with(older_record)
+  })
+}
+
 test "a finished run launches nothing, and gives its report and exit code again" {
   with_game(() => {
     write_file("plan", each(game_plan, game_plan.replace("en de ja", "en")))

@@ -185,7 +185,7 @@ pub fn Space.describe(self, choices: [Choice]) -> Text {
 
 // A table shows every control character as the same mark, which would make two values look like
 // one. So those are escaped, in a way that a plan can read back.
-fn spell(value: Str) -> Text {
+pub fn spell(value: Str) -> Text {
   if not value.chars.any(c => c.is_unsafe_to_print()) { return shlex.quote(value) }
   var escaped = ""
   for c in value.chars {
