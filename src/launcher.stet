@@ -8,7 +8,7 @@ import sockets
 import system
 import tasks
 import unix { SignalKind }
-import ./outcome { Ending, Lookout, Outcome }
+import ./outcome { Ending, Lookout, Outcome, TextSearch }
 import ./output_log { OutputLog }
 import ./pauses { despite_pauses, unless_paused }
 import ./plan { Plan }
@@ -182,6 +182,7 @@ fn Launcher.watch(
   _ = running.add((), started, forever, exec.StopOptions { grace })
   var deadline = Clock.monotonic() + @plan.time_limit
   var lookout = Lookout.new(@plan.ready_message)
+  var fatal = TextSearch.new(@plan.fatal_texts)
   var was_ready = false, is_stopping = false, had_ended = false
   while not tasks.is_canceled() {
     time_left = deadline - Clock.monotonic()
@@ -200,11 +201,12 @@ fn Launcher.watch(
           deadline = Clock.monotonic() + @plan.watch_time
         }
 
+        fatal.add(piece)
         log.add(piece)
       }
       some(:exited(_, result)) => {
         log.flush()
-        return Outcome { was_ready, ending: ending_of(result, had_ended) }
+        return Outcome { was_ready, ending: ending_of(result, had_ended), logged: fatal.found }
       }
       some(:writable(_)) => {}
     }

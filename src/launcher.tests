@@ -17,6 +17,7 @@ fn launcher() -> Launcher {
     ready "Main menu"
     timeout 10s
     watch 2s
+    fatal FATAL
     option a 0 1
     option b 0 1
     """
@@ -79,6 +80,27 @@ test "a ready message that comes while the launch is being stopped is too late" 
   expect outcome_of(Script { steps: [:sleep(11s), ready, :sleep(1h)], ignores_signals: true })
     == "not ready in time"
   expect Clock.monotonic() - start < 13s
+}
+
+test "a fatal text counts before the ready message, in the watch, and while being stopped" {
+  fatal = each(ScriptStep.stdout("FATAL"), :stderr("FATAL"))
+  steps: List<ScriptStep> =
+    each([fatal, ready], [ready, :sleep(1s), fatal], [ready, :sleep(3s), fatal])
+  expect outcome_of(Script { steps: steps + [:sleep(1h)], ignores_signals: true }) == "logged FATAL"
+}
+
+test "a fatal text changes neither the time limit nor the watch" {
+  ready_after = each(9.9s, 10.1s)
+  exit_after = each(1.9s, 2.1s)
+  steps: List<ScriptStep> = [:stdout("FATAL"), :sleep(ready_after), ready, :sleep(exit_after)]
+  expect outcome_of(Script { steps, code: 3 })
+    == if ready_after > 10s {
+      "not ready in time"
+    } else if exit_after < 2s {
+      "exited with 3 after it was ready"
+    } else {
+      "logged FATAL"
+    }
 }
 
 test "the folder keeps the command and the output" {

@@ -62,3 +62,24 @@ pub fn Lookout.sees_message(edit self, piece: [u8]) -> Bool {
   @recent = copy @recent.last_items(@message.size)
   is_seen
 }
+
+// Finds the first of some texts, in their own order, that's anywhere in output that arrives in
+// pieces.
+pub type TextSearch {
+  pub readonly found: Text? = none,
+  lookouts: List<Lookout>,  // For the texts before `found`, since only those can take its place.
+}
+
+pub fn TextSearch.new(texts: [Text]) -> TextSearch {
+  TextSearch { lookouts: texts.map(text => Lookout.new(text)) }
+}
+
+pub fn TextSearch.add(edit self, piece: [u8]) {
+  for at in 0..@lookouts.size {
+    if @lookouts[at].sees_message(piece) {
+      @found = @lookouts[at].message
+      @lookouts.truncate(at)
+      return
+    }
+  }
+}

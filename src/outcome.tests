@@ -43,9 +43,26 @@ test "the message is seen as soon as it's complete, however it's cut up" (
 ) {
   var lookout = Lookout.new("abab"), printed = ""
   for letters in pieces {
-    piece = letters.map(letter => letter.name).join("")
+    piece = spelled(letters)
     printed.add(piece)
     expect lookout.sees_message(piece) == printed.contains("abab")
     if printed.contains("abab") { return }
+  }
+}
+
+type Word = List<Letter> where 1 <= it.size <= 6
+
+fn spelled(letters: [Letter]) -> Text { letters.map(letter => letter.name).join("") }
+
+test "a search finds the first of its texts that's been printed, however the output is cut up" (
+  words: List<Word>,
+  pieces: List<List<Letter>>,
+) {
+  texts = words.map(word => spelled(word))
+  var search = TextSearch.new(texts), printed = ""
+  for letters in pieces {
+    search.add(spelled(letters))
+    printed.add(spelled(letters))
+    expect search.found == texts.first_where(text => printed.contains(text))
   }
 }

@@ -11,6 +11,7 @@ pub data Plan {
   command: List<Template>,
   variables: List<Variable>,
   ready_message: Text,
+  fatal_texts: List<Text>,  // In the plan's order.
   time_limit: Duration,     // How long a launch has to print the ready message.
   watch_time: Duration,     // How long it then has to go without crashing.
   words: List<List<Text>>,  // Each line's words, without comments, spacing or quotes.
@@ -26,6 +27,7 @@ table Keyword | usage: Str {
   watch       | "watch DURATION, such as 1s"
   option      | "option NAME VALUE..."
   forbid      | "forbid OPTION=VALUE OPTION=VALUE"
+  fatal       | "fatal 'TEXT'"
 }
 
 type Line { number: Int, keyword: Keyword, words: List<Text> }
@@ -39,6 +41,7 @@ pub fn parse(text: Str) -> Plan {
     command: required_line(lines, :run).command(options),
     variables: read_variables(lines, options),
     ready_message: required_line(lines, :ready).ready_message(),
+    fatal_texts: lines_of(lines, :fatal).map(line => line.fatal_text()),
     time_limit: if only_line(lines, :timeout) is some(line) { line.time_limit() } else { 30s },
     watch_time: if only_line(lines, :watch) is some(line) { line.duration() } else { 1s },
     words: lines.map(line => ["{line.keyword.name}"] + line.words),
@@ -163,6 +166,12 @@ fn Line.ready_message(self) -> Text {
   message = @only_word()
   if message.is_blank() { fail @mistake("the ready message can't be blank") }
   message
+}
+
+fn Line.fatal_text(self) -> Text {
+  text = @only_word()
+  if text.is_blank() { fail @mistake("a fatal text can't be blank") }
+  text
 }
 
 fn Line.duration(self) -> Duration {

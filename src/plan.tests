@@ -11,7 +11,9 @@ test "a plan with every kind of line" {
       `run ./game --language {language}  # a comment`,
       `env SAVE={folder}/{save}`,
       "",
+      `fatal "no {save}"`,
       `ready "Main menu"`,
+      `fatal FATAL`,
       `timeout 1m30s`,
       `watch 0s`,
       `option language en ja`,
@@ -25,6 +27,7 @@ test "a plan with every kind of line" {
   ]
   expect plan.space.forbidden.keys() == [pair("a1 b1")]
   expect (plan.ready_message, plan.time_limit, plan.watch_time) == ("Main menu", 90s, 0s)
+  expect plan.fatal_texts == [`no {save}`, "FATAL"]
 
   folders = Folders { plan: "/game", launch: "/fresh" }
   expect plan.command.map(word => word.fill(plan.space, launch("01"), folders))
@@ -49,7 +52,7 @@ fn mistake_in(line: Str) -> Text {
 }
 
 test mistake_in {
-  `launch x`           => "launch isn't one of run, env, ready, timeout, watch, option, forbid"
+  `launch x`           => "launch isn't one of run, env, ready, timeout, watch, option, forbid, fatal"
   `option c 'x`        => "a quote or a backslash is left open"
   "env X=\u{0}"        => "this line has a NUL byte"
   `option c`           => "expected: option NAME VALUE..."
@@ -71,6 +74,10 @@ test mistake_in {
   `timeout 5`          => "expected: timeout DURATION, such as 30s"
   `timeout 0s`         => "nothing can be ready in no time"
   `watch -1s`          => "a time can't be negative"
+  `fatal`              => "expected: fatal 'TEXT'"
+  `fatal two words`    => "expected: fatal 'TEXT'"
+  `fatal ''`           => "a fatal text can't be blank"
+  `fatal $' \t'`       => "a fatal text can't be blank"
 }
 
 test "a plan needs a command, a ready message and two options" {
