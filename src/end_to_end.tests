@@ -36,8 +36,12 @@ fn printed(settings: [Setting]) -> Text {
 data DrawnOption { values: List<Value>, is_variable: Bool } where 1 <= values.size <= 3
 data DrawnPair { pick: u8, is_reversed: Bool }
 
-data DrawnPlan { options: List<DrawnOption>, forbidden: List<DrawnPair>, forbids_first: Bool }
-  where 2 <= options.size <= 4, forbidden.size <= 5
+data DrawnPlan {
+  options: List<DrawnOption>,
+  forbidden: List<DrawnPair>,
+  forbids_first: Bool,
+  has_fatal_lines: Bool,
+} where 2 <= options.size <= 4, forbidden.size <= 5
 
 fn DrawnPlan.settings(self, option: Int) -> List<Setting> {
   Set.of(@options[option].values).map(value => Setting { name: names[option], value })
@@ -90,21 +94,25 @@ fn DrawnPlan.text(self) -> Text {
     forbids.add("forbid {words.join(" ")}\n")
   }
 
-  "{command}\nready up\n" + if @forbids_first { forbids + options } else { options + forbids }
+  fatal = if @has_fatal_lines { "fatal panic\nfatal 'no GPU'\nfatal Loading\n" } else { "" }
+  "{command}\nready up\n{fatal}"
+    + if @forbids_first { forbids + options } else { options + forbids }
 }
 
-table Act       | is_ready: Bool | lasts: Duration | code: Int | verdict: Str {
-  plays         | true           | 1h              | 0         | "passed"
-  quits         | true           | 0s              | 0         | "passed"
-  crashes       | false          | 0s              | 1         | "exited with 1 before it was ready"
-  crashes_later | true           | 500ms           | 3         | "exited with 3 after it was ready"
-  gives_up      | false          | 0s              | 0         | "exited with 0 before it was ready"
-  hangs         | false          | 1h              | 0         | "not ready in time"
+table Act       | prints: Str         | lasts: Duration | code: Int | verdict: Str {
+  plays         | "up\n"              | 1h              | 0         | "passed"
+  quits         | "up\n"              | 0s              | 0         | "passed"
+  crashes       | "loading\n"         | 0s              | 1         | "exited with 1 before it was ready"
+  crashes_later | "up\n"              | 500ms           | 3         | "exited with 3 after it was ready"
+  gives_up      | "loading\n"         | 0s              | 0         | "exited with 0 before it was ready"
+  hangs         | "loading\n"         | 1h              | 0         | "not ready in time"
+  complains     | "no GPU\nup\n"      | 1h              | 0         | "logged 'no GPU'"
+  panics        | "up\nno GPU: panic" | 0s              | 0         | "logged panic"
+  panics_early  | "panic\n"           | 1h              | 0         | "not ready in time"
 }
 
 fn Act.script(self) -> Script {
-  output: ScriptStep = :stdout(if @is_ready { "up\n" } else { "loading\n" })
-  Script { steps: [output, :sleep(@lasts)], code: @code }
+  Script { steps: [:stdout(@prints), :sleep(@lasts)], code: @code }
 }
 
 // Its first launches go as `opening` says. A later one crashes if a bad pair is in its arguments.
@@ -135,7 +143,9 @@ fn Game.received(self, plan: DrawnPlan, at: Int) -> Received {
   })
 
   has_bug = @bugs(plan).any(bug => bug.all(word => arguments.has(word)))
-  Received { settings, act: @opening.get(at) else if has_bug { :crashes } else { :plays } }
+  act: Act = @opening.get(at) else if has_bug { :crashes } else { :plays }
+  is_overlooked = act is :complains | :panics and not plan.has_fatal_lines
+  Received { settings, act: if is_overlooked { :plays } else { act } }
 }
 
 // The rows under a heading, without the spaces that line up their columns.
