@@ -179,12 +179,26 @@ fn Launcher.watch(
   take started: exec.StartResult,
   edit log: OutputLog,
 ) -> Outcome {
+  // It names the first of the plan's fatal texts that's anywhere in the output.
+  claim if succeeds {
+    result.logged == @plan.fatal_texts.first_where(text => log.has_got(text, since: old log.output))
+  }
+
+  // A launch that logged a fatal text never passes, and none is said to log what it didn't.
+  claim if succeeds and result.passed() {
+    every text in @plan.fatal_texts { not log.has_got(text, since: old log.output) }
+  }
+
+  claim if succeeds and result.logged is some(text) { log.has_got(text, since: old log.output) }
+
   _ = running.add((), started, forever, exec.StopOptions { grace })
   var deadline = Clock.monotonic() + @plan.time_limit
   var lookout = Lookout.new(@plan.ready_message)
   var fatal = TextSearch.new(@plan.fatal_texts)
   var was_ready = false, is_stopping = false, had_ended = false
   while not tasks.is_canceled() {
+    invariant log.output == old log.output + fatal.output and fatal.texts == @plan.fatal_texts
+
     time_left = deadline - Clock.monotonic()
     match running.next() {
       none if is_stopping => running.wait()

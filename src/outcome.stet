@@ -1,4 +1,6 @@
 // Decides whether a launch passed, from what it printed and how it ended.
+part proofs/outcome
+
 import unix { SignalKind }
 import ./space { spell }
 
@@ -53,10 +55,16 @@ fn signal_name(number: Int) -> Text {
 // Looks for a message in output that arrives in pieces, without keeping all of the output.
 pub type Lookout { message: Text, recent: List<u8> = [] }
 
+spec fn last_bytes(bytes: [u8], count: Int) -> [u8] { bytes[max(bytes.size - max(count, 0), 0)..] }
+
 pub fn Lookout.new(message: Str) -> Lookout { Lookout { message } }
 
 // Takes the next piece. The first piece for which it returns true is the one that ends the message.
 pub fn Lookout.sees_message(edit self, piece: [u8]) -> Bool {
+  claim @message == old @message
+  claim result == (old @recent + piece).contains(@message)
+  claim @recent == last_bytes(old @recent + piece, @message.size)
+
   @recent.extend(piece)
   is_seen = @recent.contains(@message)
   @recent = copy @recent.last_items(@message.size)
@@ -68,18 +76,49 @@ pub fn Lookout.sees_message(edit self, piece: [u8]) -> Bool {
 pub type TextSearch {
   pub readonly found: Text? = none,
   lookouts: List<Lookout>,  // For the texts before `found`, since only those can take its place.
+  pub readonly texts: ProofOnly<List<Text>>,
+  pub readonly output: ProofOnly<List<u8>> = proof_only([]),
+}
+  claim @lookouts.size <= @texts.size and @found == @texts.get(@lookouts.size)
+  claim if @found is some(text) { @output.contains(text) }
+  claim every at, lookout in @lookouts {
+    lookout.message == @texts[at] and lookout.has_watched(@output)
+  }
+
+// Whether it has taken just this output, in which its message isn't.
+spec fn Lookout.has_watched(self, output: [u8]) -> Bool {
+  @recent == last_bytes(output, @message.size) and not output.contains(@message)
 }
 
 pub fn TextSearch.new(texts: [Text]) -> TextSearch {
-  TextSearch { lookouts: texts.map(text => Lookout.new(text)) }
+  require every text in texts { not text.is_empty() }
+  claim result.texts == texts and result.output.is_empty()
+
+  TextSearch { lookouts: texts.map(text => Lookout.new(text)), texts: proof_only(texts) }
 }
 
 pub fn TextSearch.add(edit self, piece: [u8]) {
+  claim @texts == old @texts and @output == old @output + piece
+
+  spec earlier = @output
+  @output = proof_only(@output + piece)
   for at in 0..@lookouts.size {
+    invariant @lookouts.size == old @lookouts.size
+    invariant every each in 0..at {
+      @lookouts[each].message == @texts[each] and @lookouts[each].has_watched(@output)
+    }
+
+    invariant every each in at..@lookouts.size { @lookouts[each] == (old @lookouts)[each] }
+
+    proof recent_is_enough(earlier, piece, @lookouts[at].message)
     if @lookouts[at].sees_message(piece) {
       @found = @lookouts[at].message
       @lookouts.truncate(at)
       return
     }
+  }
+
+  if @found is some(text) {
+    proof stays_in(earlier, piece, text)
   }
 }
