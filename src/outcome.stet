@@ -103,12 +103,8 @@ pub fn TextSearch.add(edit self, piece: [u8]) {
   spec earlier = @output
   @output = proof_only(@output + piece)
   for at in 0..@lookouts.size {
-    invariant @lookouts.size == old @lookouts.size
-    invariant every each in 0..at {
-      @lookouts[each].message == @texts[each] and @lookouts[each].has_watched(@output)
-    }
-
-    invariant every each in at..@lookouts.size { @lookouts[each] == (old @lookouts)[each] }
+    // The lookouts before this one have taken the piece, and still haven't seen their texts.
+    invariant every each in 0..at { @lookouts[each].has_watched(@output) }
 
     proof recent_is_enough(earlier, piece, @lookouts[at].message)
     if @lookouts[at].sees_message(piece) {

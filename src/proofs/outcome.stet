@@ -4,10 +4,6 @@ part of outcome
 proof fn stays_in(earlier: [u8], piece: [u8], text: [u8]) {
   require earlier.contains(text)
   claim (earlier + piece).contains(text)
-
-  prove every at in 0..earlier.size + 1 {
-    if appears_at(earlier, text, at) { appears_at(earlier + piece, text, at) }
-  }
 }
 
 // A text that wasn't in the earlier output can only begin in its last few bytes.
@@ -19,15 +15,8 @@ proof fn recent_is_enough(earlier: [u8], piece: [u8], text: [u8]) {
 
   spec recent = last_bytes(earlier, text.size)
   spec dropped = earlier.size - recent.size
-  prove every at in 0..dropped {
-    not appears_at(earlier, text, at) and not appears_at(earlier + piece, text, at)
-  }
 
   prove every at in 0..recent.size + piece.size + 1 {
     appears_at(recent + piece, text, at) == appears_at(earlier + piece, text, at + dropped)
-  }
-
-  prove every at in dropped..earlier.size + piece.size + 1 {
-    appears_at(recent + piece, text, at - dropped) == appears_at(earlier + piece, text, at)
   }
 }
