@@ -90,3 +90,85 @@ They don't mention these:
 - Once a game has sent both its streams to a file, what it writes to /dev/tty isn't logged or searched.
 - If `launches/run-1` is a link to a run elsewhere, `--resume` and `--recheck` refuse it with "access
   is denied". Its real path works. `--out .` refuses a plan that's such a link, too.
+
+## 2027-01-08, at 90c0bb0
+
+A second look at the same code, where the review above didn't go. Its bugs weren't tried again, and
+the numbering goes on from them. Tried on the built program:
+- Every exit code and signal as an ending, and a runner that starts with signals ignored or blocked.
+- A real terminal: Ctrl-C, Ctrl-Z, closing it, and running under `make`, `timeout` and `tee`.
+- What a launch inherits, thousands of helpers, and one that keeps forking.
+- A plan that takes 75 s to arrive, and a report that isn't read for 150 s.
+- A fatal text on the last line, with the runner slowed by load, slow writes or 100,000 texts.
+- Extreme times, about 9,000 odd characters in values, and many spellings of `--out` and RUN.
+- Resuming and rechecking runs that were made by the build from before `fatal`.
+- Up to 150 options, and up to 858 forbidden pairs.
+- 12,000 drawn plans and games, some with a fluke, against NOTES.md's rules on retries and blame.
+
+Not tried: a game with a window, a real power cut, a network disk, or a user other than root.
+
+### Bugs
+
+Both are minor. Neither clears a pair wrongly, or changes the exit code.
+
+**4. A game with one bad pair gets an innocent value named as the likeliest culprit, on one failure.**
+It takes options that the forbidden pairs tie together, as `renderer` and `aa` are here:
+
+    run bash {here}/game {renderer} {aa} {vr} {shadows}
+    ready up
+    option renderer gl vulkan
+    option aa fxaa taa
+    option vr off on
+    option shadows low ultra
+    forbid renderer=gl aa=taa
+    forbid renderer=vulkan aa=fxaa
+    forbid vr=on renderer=gl
+    forbid vr=on shadows=low
+
+The `game` is `[ "$1 $4" != "vulkan ultra" ] && echo up`.
+
+- Right: `renderer=vulkan shadows=ultra` comes first, with its rival. It's in all three failures,
+  and two of them have `vr=off`. Without the `aa` option, it's the only culprit that's named.
+- Seen: "Most likely responsible" begins with `vr=on`, "failed 1 time". The real pair comes second,
+  as if there were two bugs. NOTES.md lets a value that never passed be blamed, but this one
+  explains nothing that the pair doesn't.
+- The three pairs of `vr=on` are also never retried. NOTES.md only skips a suspect that needs another
+  "that has failed alone", and here none has. A retry would fail too, so it may be that sentence
+  that's wrong. In 22 of the 12,000 drawn games, a suspect had fewer tries than it says. None of
+  those suspects could have passed.
+
+**5. A plan with many options takes the runner far too long if every launch fails.** Bug 3 has few
+options and thousands of launches, and this has the opposite, so try both after a fix.
+
+    { echo "run false up $(printf '{o%s} ' $(seq 100))"; echo 'ready up'
+      printf 'option o%s off on\n' $(seq 100); } > plan
+
+- Right: a few seconds. With `echo` for `false`, the run takes 0.1 s.
+- Seen: 104 s for 59 launches that each end at once. With 80 options it took 36 s, and with 60, 9 s.
+
+### For the owner to decide
+
+Each of these was seen, and isn't in the lists above. README.md or NOTES.md already allows for these:
+- A game that colors its output on a terminal, whatever `TERM` says, hides a fatal text. With
+  `fatal "ERROR: shader"` and `ERROR` in red, the launch passes, though `cat output.log` shows the text.
+- A pause with no SIGCONT isn't noticed. With a debugger attached to the runner for 3 s, a game that
+  was ready after 1 s of its 2 s was "not ready in time".
+- With a pair that crashes 7 times in 10, 31 runs of 100 blamed nothing and listed nothing as
+  unreliable. Another 22 put three or four values first, in place of the pair.
+- `option tint default #ff0000 #00ff00` has one value, since the rest is a comment. And `}}` isn't
+  an escape as `{{` is, so `'{{"lang":"{a}"}}'` gives the game a brace too many. Neither gets a warning.
+
+They don't mention these:
+- The SIGTERM that stops a launch goes to the game's helpers too. A healthy game that aborts, or
+  prints a fatal text, when its helper dies then fails, though it quits cleanly on its own SIGTERM.
+- A game that finds its home by `getpwuid`, and not by `HOME`, gets the user's real one. So its
+  settings and saves would be shared by the launches and the user.
+- A single bad triple can get a pair that can pass blamed. README.md only warns of that "when several
+  bugs overlap". It happened in 1 of the 12,000 games, and in 23 more that also had a fluke.
+- A second Ctrl-C while a launch is being stopped ends the runner with no report.
+- After a run's folder is moved, its `command.sh` files fail, since they name the old path.
+- If the runner and the process that tracks its launch are both killed outright, a helper that has
+  left the session keeps running.
+- `/dev/stdin` is refused as a plan if it's a socket, which is how some programs pipe to a child.
+- A plan with 12 options that must all differ, and only 11 values, allows no launch. It hadn't been
+  refused after 60 s. With 10 options and 9 values, that took 16 s.
