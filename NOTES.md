@@ -11,7 +11,8 @@ None.
 4. One crash doesn't hide other pairs: every pair that can be launched is launched, and the pairs of
    a failed launch get another chance.
 5. A launch passes only if it printed the ready message in time, didn't crash, and logged none of
-   the plan's fatal texts. So one that logged a fatal text never clears a pair.
+   the plan's fatal texts. So one that logged a fatal text never clears a pair, even if a helper
+   only passed it on in the second after the started process had ended.
 6. No launch affects the next: each has a fresh folder, and leaves no process behind.
 7. Nothing that was in a passing launch is blamed. Once anything has passed, each failure is blamed
    on something or is reported as unreliable.
@@ -35,6 +36,11 @@ None.
 - An allowed pair that no launch can hold is listed as untested, with that reason. The plan isn't
   refused, and the run doesn't fail for it. A plan that allows no launch exits with 2.
 - Only the process that was started is judged, so a helper's crash doesn't fail a launch.
+- The helpers' second isn't cut short by the time limit or the watch. They get no SIGHUP when the
+  started process ends, and those that are left after the second get SIGKILL.
+- The started process runs as it would from a shell: it leads its terminal's foreground process
+  group, and its parent, a copy of the runner, leads the session. If that copy is killed, so is the
+  launch, by SIGKILL.
 - The same plan gives the same series, and the same results give the same follow-ups.
 - A suspect is retried until it has failed twice as a launch's only suspect, or three times if it
   can't be launched without others. It gets more tries while they can isolate it further, or leave

@@ -4,7 +4,7 @@
 import exec { Script, ScriptStep }
 import tasks
 import server/scenarios { power_loss, read_file, run_command, start_command, write_file }
-import ./main
+import ./machine { launched, variables_of, with_plan }
 
 // Each value as a plan spells it, as the game should get it, and as the report should print it.
 table Value | written: Str | given: Str | printed: Str {
@@ -134,8 +134,8 @@ data Received { settings: List<Setting>, act: Act }
 fn Received.passed(self) -> Bool { @act.verdict == "passed" }
 
 fn Game.received(self, plan: DrawnPlan, at: Int) -> Received {
-  arguments = Exec.calls[at]
-  words = arguments + Exec.start_settings[at].env.map(each => "{each.name}={each.value}")
+  arguments = launched()[at]
+  words = arguments + variables_of(at).map(each => "{each.name}={each.value}")
   settings = List.filled_by(plan.options.size, option => {
     given = plan.settings(option).filter(each => words.has(each.given()))
     expect given.size == 1
@@ -233,13 +233,13 @@ table expected_code(can_launch: Bool, has_failure: Bool, is_finished: Bool) -> I
 type Limit = Int where 1 <= it <= 12
 
 fn check_run(plan: DrawnPlan, game: Game, limit: Limit?) {
-  scenarios.run(main.main, autostart: false, files: [("plan", plan.text())], () => {
+  with_plan(plan.text(), () => {
     game.install(plan)
     result = run_command(if limit is some(most) { "plan --max-launches {most}" } else { "plan" })
     report = result.stdout
     expect read_file("launches/run-1/report.txt") == report
 
-    launches = List.filled_by(Exec.calls.size, at => game.received(plan, at))
+    launches = List.filled_by(launched().size, at => game.received(plan, at))
     allowed = plan.allowed_launches()
     expect launches.all(launch => allowed.has(launch.settings))
     expect rows_under("Launches", report) == List.filled_by(launches.size, at => {
@@ -267,10 +267,10 @@ test "the game gets only allowed launches, and the report tells how they went" (
 }
 
 test "a dry run lists the launches that a healthy game then gets" (plan: DrawnPlan) {
-  scenarios.run(main.main, autostart: false, files: [("plan", plan.text())], () => {
+  with_plan(plan.text(), () => {
     result = run_command("plan --dry-run")
     preview = result.stdout
-    expect Exec.calls.is_empty()
+    expect launched().is_empty()
 
     allowed = plan.allowed_launches()
     expect result.exit_code == if allowed.is_empty() { 2 } else { 0 }
@@ -283,7 +283,7 @@ test "a dry run lists the launches that a healthy game then gets" (plan: DrawnPl
     game.install(plan)
     _ = run_command("plan")
     expect rows_under("Launches", preview)
-      == List.filled_by(Exec.calls.size, at => printed(game.received(plan, at).settings))
+      == List.filled_by(launched().size, at => printed(game.received(plan, at).settings))
   })
 }
 
@@ -299,11 +299,11 @@ test "pauses change neither the report, nor the exit code, nor any launch's log"
   limit: Limit,
   pauses: Pauses,
 ) {
-  scenarios.run(main.main, autostart: false, files: [("plan", plan.text())], () => {
+  with_plan(plan.text(), () => {
     Exec.register("game", usual.script())
     Exec.register("game", odd.script(), plan.pair(odd_pair).map(each => each.given()))
     expected = run_command("plan --max-launches {limit}")
-    launch_count = Exec.calls.size
+    launch_count = launched().size
 
     process = start_command("plan --max-launches {limit}")
     for pause in pauses {
@@ -321,7 +321,7 @@ test "pauses change neither the report, nor the exit code, nor any launch's log"
     }
 
     // Each extra attempt takes a pause, and is owned up to.
-    extra_attempts = Exec.calls.size - 2 * launch_count
+    extra_attempts = launched().size - 2 * launch_count
     expect extra_attempts <= pauses.size
     expect process.stderr().lines().size == expected.stderr.lines().size + extra_attempts
   })
@@ -352,14 +352,14 @@ fn run_until(stop: Stop, arguments: Str) {
 // Runs `arguments` twice, the second time with stops. `folder` is where that run should go.
 fn check_stops(arguments: Str, folder: Str, stops: [Stop]) {
   expected = run_command(arguments)
-  launch_count = Exec.calls.size
+  launch_count = launched().size
   var next = "{arguments}"
   for stop in stops {
     run_until(stop, next)
 
     // A stop can come before the run's folder is on disk, but only if nothing has been launched.
     has_begun = read_file("{folder}/record") is not none
-    expect has_begun or Exec.calls.size == launch_count
+    expect has_begun or launched().size == launch_count
     next = if has_begun { "plan --resume {folder}" } else { arguments }
   }
 
@@ -375,13 +375,13 @@ test "stops change neither the report nor the exit code, and each costs at most 
   odd_pair: u8,
   stops: Stops,
 ) {
-  scenarios.run(main.main, autostart: false, files: [("plan", plan.text())], () => {
+  with_plan(plan.text(), () => {
     Exec.register("game", usual.script())
     Exec.register("game", odd.script(), plan.pair(odd_pair).map(each => each.given()))
     check_stops("plan", "launches/run-2", stops)
 
     report = read_file("launches/run-2/report.txt") else ""
-    extra_attempts = Exec.calls.size - 2 * rows_under("Launches", report).size
+    extra_attempts = launched().size - 2 * rows_under("Launches", report).size
     expect 0 <= extra_attempts <= stops.count(stop => stop is not :limit(_))
   })
 }
@@ -420,10 +420,10 @@ test "a recheck launches the culprits and then the series, and only its own laun
   is_fixed: Bool,
   stops: Stops,
 ) {
-  scenarios.run(main.main, autostart: false, files: [("plan", plan.text())], () => {
+  with_plan(plan.text(), () => {
     game.install(plan)
     old_report = run_command("plan --max-launches {limit}").stdout
-    old_count = Exec.calls.size
+    old_count = launched().size
     culprits = culprits_in(old_report, List.filled_by(old_count, at => game.received(plan, at)))
 
     later = plan.edited(edits, is_changed)
@@ -432,11 +432,11 @@ test "a recheck launches the culprits and then the series, and only its own laun
     Exec.register("later", act.script())
     result = run_command("plan --recheck launches/run-1")
     if culprits.is_empty() {
-      expect (result.exit_code, result.stdout, Exec.calls.size) == (2, "", old_count)
+      expect (result.exit_code, result.stdout, launched().size) == (2, "", old_count)
       return
     }
 
-    launches = List.filled_by(Exec.calls.size - old_count, at => {
+    launches = List.filled_by(launched().size - old_count, at => {
       Received { ..game.received(later, old_count + at), act }
     })
 

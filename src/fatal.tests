@@ -2,7 +2,7 @@
 import exec { Script, ScriptStep }
 import tasks
 import server/scenarios { read_file, start_command, write_file }
-import ./main
+import ./machine { with_plan }
 import ./resume { ending, expect_refusal, healthy }
 
 with scenarios
@@ -19,7 +19,7 @@ const shader_plan = """
 const bad_shader = Script { steps: [:stdout("FATAL: shader compile failed\nup\n"), :sleep(5s)] }
 
 fn with_shader_bug(scene: fn()) {
-  scenarios.run(main.main, autostart: false, files: [("plan", shader_plan)], () => {
+  with_plan(shader_plan, () => {
     Exec.register("game", healthy)
     Exec.register("game", bad_shader, ["gl", "taa"])
     scene()
@@ -134,7 +134,7 @@ test "a fatal text in a paused attempt is thrown away with it" {
 // The plan allows just one launch, and `lines` start at its sixth line.
 fn with_one_launch(lines: [Text], script: Script, scene: fn()) {
   plan = "option a x\noption b y\nrun game \{a} \{b}\nready up\nwatch 3s\n{lines.join("\n")}"
-  scenarios.run(main.main, autostart: false, files: [("plan", plan)], () => {
+  with_plan(plan, () => {
     Exec.register("game", script)
     scene()
   })

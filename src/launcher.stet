@@ -3,11 +3,13 @@ import children { Children }
 import exec { Exec }
 import file_details
 import io
+import json
 import shlex
 import sockets
 import system
 import tasks
 import unix { SignalKind }
+import ./leader { Job, grace, news_in }
 import ./outcome { Ending, Lookout, Outcome, TextSearch }
 import ./output_log { OutputLog }
 import ./pauses { despite_pauses, unless_paused }
@@ -16,8 +18,11 @@ import ./run_folder { set_aside }
 import ./space { Launch }
 import ./template { Folders }
 
-// How long a launch has between SIGTERM and SIGKILL.
-const grace = 2s
+// How long a game's helpers have to finish, once it has ended by itself.
+const helper_time = 1s
+
+// How long a leader gets to start its game, or to see it gone. Only one that's stuck takes so long.
+const leader_time = 30s
 
 // How much a log keeps of the start of long output, and again of its end.
 const kept_log_bytes = 4_000_000
@@ -94,8 +99,8 @@ fn Launcher.attempt(self, launch: Launch, folder: Path) -> Outcome? {
 
   unless_paused(() => {
     var running = Children<()>.new(0)
-    started = exec.start(exec.any_program(words[0], words[1..]), start_options(home, variables))
-    @watch(edit running, started, edit log) catch e {
+    game = start_game(Job { words, variables }, home, edit running)
+    @watch(edit running, game, edit log) catch e {
       running.stop_all()
       fail e
     }
@@ -156,27 +161,58 @@ fn script_word(word: Str, home: Str) -> Text {
   parts.join(`"$HOME"`)
 }
 
-fn start_options(home: Path, variables: Map<Text, Text>) -> exec.Start {
+fn leader_options(home: Path) -> exec.Start {
   var modes = exec.TerminalModes {}
   modes.set([:opost], false)  // This keeps carriage returns out of the log.
   exec.Start {
+    input: :pipe,
     // Writing to a pipe, C's printf would hold the ready message back until its buffer was full.
     output: :terminal,
-    error: :terminal,
+    error: :pipe,
     terminal_modes: modes,
     rows: 24,
     columns: 80,
     folder: home,
-    env: variables.map((name, value) => exec.Variable { name: system.any_setting(name), value }),
-    // Everything that the program starts ends with it, even what has left its process group.
-    group: :tree(0s),
+    // Everything that the program starts ends after it, even what has left its process group.
+    group: :tree(helper_time),
   }
+}
+
+// `news` is all that its leader has written so far.
+type Game { pid: Int, news: List<u8> }
+
+// Adds a leader to `running`, once that has started the game.
+fn start_game(job: Job, home: Path, edit running: Children<()>) -> Game {
+  started = exec.start(exec.any_program("/proc/self/exe", [leader.flag]), leader_options(home))
+  if started is :failed(reason) { fail NoOutcome.cannot_start("{reason}") }
+  :started(child) = started else fail NoOutcome.cannot_start("its leader can't be run")
+  input = Exec.stream(child, :input) else panic("the input is a pipe")
+  error = Exec.stream(child, :error) else panic("the error stream is a pipe")
+  var news = List<u8>()
+  tasks.limit_waits(leader_time, () => {
+    _ = Net.write(input, json.encode(job))
+    Net.close(input)
+    while news_in(news).is_empty() and Net.read(error, edit news, 4096) is :ok(_) {}
+  })
+
+  pid = match news_in(news).first() {
+    some(:started(its_pid)) => its_pid
+    some(:not_started(reason)) => fail NoOutcome.cannot_start(reason)
+    else => fail NoOutcome.cannot_start("its leader didn't answer")
+  }
+
+  _ = running.add((), started, forever, exec.StopOptions { grace })
+  Game { pid, news }
+}
+
+fn Game.ending(self) -> Ending? {
+  if news_in(@news).last() is some(:ended(ending)) { ending } else { none }
 }
 
 fn Launcher.watch(
   self,
   edit running: Children<()>,
-  take started: exec.StartResult,
+  take game: Game,
   edit log: OutputLog,
 ) -> Outcome {
   // It names the first of the plan's fatal texts that's anywhere in the output.
@@ -191,26 +227,33 @@ fn Launcher.watch(
 
   claim if succeeds and result.logged is some(text) { log.has_got(text, since: old log.output) }
 
-  _ = running.add((), started, forever, exec.StopOptions { grace })
   var deadline = Clock.monotonic() + @plan.time_limit
   var lookout = Lookout.new(@plan.ready_message)
   var fatal = TextSearch.new(@plan.fatal_texts)
-  var was_ready = false, is_stopping = false, had_ended = false
+  var was_ready = false, is_time_up = false, is_stopping = false
   while not tasks.is_canceled() {
     invariant log.output == old log.output + fatal.output and fatal.texts == @plan.fatal_texts
 
     time_left = deadline - Clock.monotonic()
     match running.next() {
-      none if is_stopping => running.wait()
       none if time_left > 0s => _ = tasks.within(time_left, () => running.wait())
-      none => {
-        had_ended = running.child(()) is some(child) and has_ended(Exec.pid(child))
-        running.set_time_limit((), 0s)
-        is_stopping = true
+      none if not is_time_up => {
+        is_time_up = true
+
+        // A game that has ended isn't stopped, so that its helpers get the rest of their time.
+        is_stopping = game.ending() is none and not has_ended(game.pid)
+        if is_stopping { signal_all(running, :term) }
+        deadline = Clock.monotonic() + grace
+        running.set_time_limit((), leader_time)
       }
-      some(:output(_, piece) | :error(_, piece)) => {
-        // Output goes on arriving while a launch that's too late is being stopped.
-        if not was_ready and time_left > 0s and lookout.sees_message(piece) {
+      none => {
+        // The leader kills the game, and whatever else is left is killed once it has said so.
+        if is_stopping and game.ending() is not none { signal_all(running, :kill) }
+        running.wait()
+      }
+      some(:output(_, piece)) => {
+        // Output goes on arriving after a launch is too late.
+        if not was_ready and not is_time_up and time_left > 0s and lookout.sees_message(piece) {
           was_ready = true
           deadline = Clock.monotonic() + @plan.watch_time
         }
@@ -218,9 +261,17 @@ fn Launcher.watch(
         fatal.add(piece)
         log.add(piece)
       }
-      some(:exited(_, result)) => {
+      some(:error(_, piece)) => game.news.extend(piece)
+      some(:exited(_, _)) => {
         log.flush()
-        return Outcome { was_ready, ending: ending_of(result, had_ended), logged: fatal.found }
+
+        // A game whose leader has gone without a word was killed along with it.
+        ending = game.ending() else :killed(SignalKind.kill.number)
+        return Outcome {
+          was_ready,
+          ending: if is_stopping { after_stop(ending) } else { ending },
+          logged: fatal.found,
+        }
       }
       some(:writable(_)) => {}
     }
@@ -232,14 +283,19 @@ fn Launcher.watch(
   fail NoOutcome.interrupted
 }
 
+// This reaches the leader, the game and all its helpers.
+fn signal_all(running: Children<()>, signal: SignalKind) {
+  if running.child(()) is some(child) { _ = Exec.signal(child, signal, true) }
+}
+
 // Unlike stop_all, this doesn't drop the output that hasn't been read yet.
 fn stop_and_finish_log(edit running: Children<()>, edit log: OutputLog) {
   running.stop(())
   while not running.is_empty() {
     match running.next() {
       none => running.wait()
-      some(:output(_, piece) | :error(_, piece)) => log.add(piece)
-      some(:exited(_, _) | :writable(_)) => {}
+      some(:output(_, piece)) => log.add(piece)
+      some(:error(_, _) | :exited(_, _) | :writable(_)) => {}
     }
   }
 
@@ -259,25 +315,13 @@ fn has_ended(pid: Int) -> Bool {
 
 fn has_vanished(entry: Path) -> Bool { io.exists("/proc/self") and not io.exists(entry) }
 
-// `had_ended` says whether the program had already ended by itself when its time ran out.
-fn ending_of(result: exec.RunResult, had_ended: Bool) -> Ending {
-  match result.status {
-    :exited(code) => :exited(code)
-    :killed(signal) => :killed(signal)
-    :timed_out => match result.stop_result {
-      some(:exited(code)) if had_ended => :exited(code)
-      // SIGTERM is taken for ours, since /proc can be set to hide a process that's running.
-      some(:killed(signal)) if had_ended and SignalKind.of_number(signal) is not some(:term) =>
-        :killed(signal)
-      // A program that crashed may still have been dumping its core when its time ran out.
-      some(:killed(signal)) if outcome.is_crash(signal) => :killed(signal)
-      // A script reports its program's crash as 128 plus the signal.
-      some(:exited(code)) if outcome.is_crash(code - 128) => :exited(code)
-      else => :stopped
-    }
-    :canceled => fail NoOutcome.interrupted
-    :not_runnable => fail NoOutcome.cannot_start("it isn't a binary, and has no #! line")
-    :failed(reason) => fail NoOutcome.cannot_start("{reason}")
-    :needs_terminal | :too_large => panic("a launch has its own terminal, and no limit on output")
+// Once a game is being stopped, only a crash counts.
+fn after_stop(ending: Ending) -> Ending {
+  match ending {
+    // A program that crashed may still have been dumping its core when its time ran out.
+    :killed(signal) if outcome.is_crash(signal) => ending
+    // A script reports its program's crash as 128 plus the signal.
+    :exited(code) if outcome.is_crash(code - 128) => ending
+    else => :stopped
   }
 }

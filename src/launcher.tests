@@ -1,33 +1,34 @@
 // These use fake programs and simulated time. The scripts in test/ use real ones.
-import exec { FakeExec, FakeStreams, Script, ScriptStep, Scripts }
-import system { Disks, FakeDisk, FakeEnv }
-import ./examples { launch }
-import ./plan
+import exec { Script, ScriptStep }
+import server/scenarios { read_file, run_command, start_command, write_file }
+import ./machine { launched, variables_of, with_plan }
 
-with Fs, Disk, Disks, FileInfo, FileControl = FakeDisk.new(),
-  Exec, Scripts = FakeExec.new(),
-  Net = FakeStreams.new(),
-  Signals = sockets.FakeSignals.new(),
-  Env = FakeEnv { vars: Map.of_pairs([("HOME", "/home/ann")]), arguments: [] }
+with scenarios
 
-fn launcher() -> Launcher {
-  text = """
-    run ./game "level \{a}"
-    env B=\{b}
-    ready "Main menu"
-    timeout 10s
-    watch 2s
-    fatal FATAL
-    option a 0 1
-    option b 0 1
-    """
-  Launcher { plan: plan.parse(text), plan_folder: "/games" }
+const game_plan = """
+  run ./game "level \{a}"
+  env B=\{b}
+  ready "Main menu"
+  timeout 10s
+  watch 2s
+  fatal FATAL
+  option a 1
+  option b 0
+  """
+
+// What the runner says of one launch. `afterward` can look at the machine that it was on.
+fn outcome_of(script: Script, afterward: fn() = do_nothing) -> Text {
+  var said = ""
+  with_plan(game_plan, () => {
+    Exec.register("/here/game", script)
+    said = run_command("HOME=/home/ann plan --max-launches 1").stderr
+    afterward()
+  })
+
+  said.lines()[0].trim_prefix("launch 1 of 1: ")
 }
 
-fn outcome_of(script: Script) -> Text {
-  Exec.register("/games/game", script)
-  launcher().run(launch("10"), ".", 1).describe()
-}
+fn do_nothing() {}
 
 const ready: ScriptStep = :stdout("Main menu\n")
 
@@ -63,12 +64,11 @@ test "a second ready message doesn't lengthen the watch" {
 }
 
 test "every folder in which a game keeps its state is inside the fresh one" {
-  _ = outcome_of(Script { steps: [ready] })
   name = each("HOME", "XDG_CACHE_HOME", "XDG_CONFIG_HOME", "XDG_DATA_HOME", "XDG_STATE_HOME")
-  home = io.real_path("1/home")
-  expect Exec.start_settings[0].env.any(
-    given => given.name == name and given.value.starts_with(home)
-  )
+  _ = outcome_of(Script { steps: [ready] }, () => {
+    expect variables_of(0)
+      .any(given => given.name == name and given.value.starts_with("/here/launches/run-1/1/home"))
+  })
 }
 
 test "a clean exit isn't enough" {
@@ -77,9 +77,9 @@ test "a clean exit isn't enough" {
 
 test "a ready message that comes while the launch is being stopped is too late" {
   start = Clock.monotonic()
-  expect outcome_of(Script { steps: [:sleep(11s), ready, :sleep(1h)], ignores_signals: true })
+  script = Script { steps: [:sleep(11s), ready, :sleep(1h)], ignores_signals: true }
+  expect outcome_of(script, () => { expect 12s <= Clock.monotonic() - start < 13s })
     == "not ready in time"
-  expect Clock.monotonic() - start < 13s
 }
 
 test "a fatal text counts before the ready message, in the watch, and while being stopped" {
@@ -104,19 +104,30 @@ test "a fatal text changes neither the time limit nor the watch" {
 }
 
 test "the folder keeps the command and the output" {
-  _ = outcome_of(Script { steps: [:stdout("Loading\n"), ready] })
-  expect Exec.calls == [["/games/game", "level 1"]]
-  expect io.read_text("1/output.log") == "Loading\nMain menu\n"
-  expect io.read_text("1/command.sh")
-    .ends_with("  XAUTHORITY=/home/ann/.Xauthority \\\n  B=0 \\\n  /games/game 'level 1'\n")
+  _ = outcome_of(Script { steps: [:stdout("Loading\n"), ready] }, () => {
+    expect launched() == [["/here/game", "level 1"]]
+    expect read_file("launches/run-1/1/output.log") == "Loading\nMain menu\n"
+    expect (read_file("launches/run-1/1/command.sh") else "").ends_with(
+      "  XAUTHORITY=/home/ann/.Xauthority \\\n  B=0 \\\n  /here/game 'level 1'\n"
+    )
+  })
 }
 
 test "a folder is never used twice" {
-  _ = outcome_of(Script { steps: [ready] })
-  expect launcher().run(launch("00"), ".", 1) fails io.Error { reason: :exists, .. }
-  expect Exec.calls.size == 1
+  with_plan(game_plan.replace("option a 1", "option a 0 1"), () => {
+    Exec.register("/here/game", Script { steps: [ready, :sleep(1h)] })
+    process = start_command("plan")
+    _ = tasks.sleep(1s)
+    write_file("launches/run-1/2/save", "")
+    expect process.wait_for_exit(1m) == 2 and launched().size == 1
+    expect process.stdout().ends_with("Stopped early: launches/run-1/2: it already exists\n")
+  })
 }
 
 test "a program that can't be started hasn't failed" {
-  expect outcome_of(Script { runnable: false }) fails NoOutcome.cannot_start(_)
+  _ = outcome_of(Script { runnable: false }, () => {
+    expect (read_file("launches/run-1/report.txt") else "").ends_with(
+      "0 suspect, 1 untested.\nStopped early: launch 1 couldn't start: it isn't a binary, and has no #! line\n"
+    )
+  })
 }

@@ -6,6 +6,7 @@ import system
 import ./cover { Cover }
 import ./evidence { Trial }
 import ./launcher { Launcher, stop_signals, time_to_stop }
+import ./leader
 import ./pauses { despite_pauses }
 import ./plan { BadPlan, Plan }
 import ./recheck { Recheck }
@@ -16,8 +17,9 @@ import ./session
 import ./space { Launch, Pair, Space }
 import ./strategy
 
-// Nothing is started but through Launcher.run, which only takes an allowed launch.
-claim never uses programs except [Launcher.run]
+// Nothing is started but through Launcher.run, which only takes an allowed launch, and by the
+// leader that it hands the launch to.
+claim never uses programs except [Launcher.run, leader.lead]
 
 type LaunchLimit = Int where it >= 1
 
@@ -66,6 +68,7 @@ spec fn have_all_passed() -> Bool {
 }
 
 fn run(options: Options) -> u8 {
+  claim never uses programs except [Launcher.run]
   claim if options.dry_run { Launcher.run never called }
   claim if fails Refusal(_) {
     Launcher.run never called and run_folder.create never called and report.full never called
@@ -197,9 +200,14 @@ fn folder_of(plan_file: Path) -> Text {
 }
 
 fn main() -> u8 {
-  // The only other way to exit with 0 is a request such as --help.
-  claim if result == 0 { run returned 0 or cli.report returned 0 }
+  // The only other ways to exit with 0 are a request such as --help, and being a launch's leader.
+  claim if result == 0 {
+    run returned 0 or cli.report returned 0 or leader.lead returned 0
+  }
+
   claim if run returned 0 { result == 0 }
+
+  if Env.args() is [only] and only == leader.flag { return leader.lead() }
 
   options = cli.read<Options>("pairlaunch") catch e { return cli.report(e) }
   run(options) catch e {

@@ -5,6 +5,7 @@ import server/scenarios {
   CommandResult, HostProcess, power_loss, read_file, set_disk_fault, run_command, start_command,
   write_file,
 }
+import ./machine { launched, with_plan }
 
 const game_plan = """
   run game \{language} \{subtitles} \{save}
@@ -18,7 +19,7 @@ const game_plan = """
 with scenarios
 
 fn with_tool(scene: fn()) {
-  scenarios.run(main, autostart: false, files: [("plan", game_plan)], () => {
+  with_plan(game_plan, () => {
     Exec.register("game", Script { steps: [:stdout("Main menu\n"), :sleep(1h)] })
     scene()
   })
@@ -43,7 +44,7 @@ test "a dry run lists the launches, and the pairs that none could hold" {
 
       """
     expect run_command("plan --dry-run") == CommandResult { stdout: expected }
-    expect Exec.calls.is_empty()
+    expect launched().is_empty()
   })
 }
 
@@ -63,13 +64,13 @@ test "a plan at the top of the file system has / as its folder" {
   with_tool(() => {
     write_file("/top.plan", game_plan.replace("run game", "run game \{here}"))
     expect run_command("/top.plan").exit_code == 0
-    expect Exec.calls[0][1] == "/"
+    expect launched()[0][1] == "/"
   })
 }
 
 test "a limit of no launches is refused" {
   with_tool(() => {
-    expect run_command("plan --max-launches 0").exit_code == 2 and Exec.calls.is_empty()
+    expect run_command("plan --max-launches 0").exit_code == 2 and launched().is_empty()
   })
 }
 
@@ -79,7 +80,7 @@ test "a game that always starts has every pair cleared" {
     expect result.exit_code == 0
     expect result.stdout.ends_with("11 allowed pairs: 11 cleared, 0 suspect, 0 untested.\n")
     expect read_file("launches/run-1/report.txt") == result.stdout
-    expect not Exec.calls.any(words => words.has("ja") and words.has("off"))
+    expect not launched().any(words => words.has("ja") and words.has("off"))
   })
 }
 
@@ -99,7 +100,7 @@ test "a plan that allows no launch at all doesn't pass" {
     one_language = game_plan.replace("en ja", "ja")
     write_file("plan", "{one_language}\nforbid language=ja subtitles=on")
     result = run_command("plan")
-    expect result.exit_code == 2 and Exec.calls.is_empty()
+    expect result.exit_code == 2 and launched().is_empty()
     expect result.stdout.ends_with(
       "0 suspect, 6 untested.\nStopped early: the forbidden pairs rule out every launch\n"
     )
@@ -159,7 +160,7 @@ test "a follow-up clears the pair that only shared a launch with the crash" {
 test "the limit on launches leaves pairs untested, unless it's just enough" {
   with_tool(() => {
     result = run_command("plan --max-launches 1")
-    expect result.exit_code == 3 and Exec.calls.size == 1
+    expect result.exit_code == 3 and launched().size == 1
     expect result.stdout.count("not reached") == 8
     expect result.stdout.ends_with(
       "3 cleared, 0 suspect, 8 untested.\nStopped early, at the limit on launches.\n"
@@ -228,7 +229,19 @@ test "a signal stops the launch that's running, which counts for nothing, and sa
     expect process.wait_for_exit(1m) == 143
     report = read_file("launches/run-1/report.txt") else "missing"
     expect report.ends_with("3 cleared, 0 suspect, 8 untested.\nStopped early, by a signal.\n")
-    expect Exec.calls.size == 2
+    expect launched().size == 2
+  })
+}
+
+test "a signal that comes as a launch starts isn't taken for a failure to start" {
+  run_as_written()
+  with_tool(() => {
+    process = start_command("plan")
+    while read_file("launches/run-1/1/command.sh") is none { _ = tasks.sleep(1ms) }
+    _ = tasks.sleep(1ms * each(0..=20))
+    process.signal(:term)
+    expect process.wait_for_exit(1m) == 143
+    expect process.stdout().ends_with("11 untested.\nStopped early, by a signal.\n")
   })
 }
 
@@ -263,7 +276,7 @@ test "a launch can be paused any number of times, and each attempt keeps its fil
 
     expect process.wait_for_exit(1m) == 3
     expect process.stdout().contains("1 launch: 1 passed, 0 failed.")
-    expect Exec.calls == List.filled(5, Exec.calls[0])
+    expect launched() == List.filled(5, launched()[0])
     expect read_file("launches/run-1/1/output.log") == "Main menu\n"
     for attempt in 1..=4 {
       expect read_file("launches/run-1/1-paused-{attempt}/output.log") == "attempt {attempt}"
@@ -279,9 +292,9 @@ test "a long pause doesn't end the run, whichever call it falls in" {
   with_tool(() => {
     Exec.register("game", Script { steps: [:stdout("Main menu\n")] })
     process = start_command("plan --max-launches 1")
-    delay = each(0..=60)
+    delay = each(0..=80)
     _ = tasks.sleep(1ms * delay)
-    if delay == 60 { expect process.exit_code() is not none }
+    if delay == 80 { expect process.exit_code() is not none }
 
     process.signal(:stop)
     _ = tasks.sleep(1h)
@@ -296,7 +309,7 @@ test "a long pause doesn't end the run, whichever call it falls in" {
 test "whatever fails, success is only reported with every pair cleared" {
   with_tool(() => {
     result = simulate(() => run_command("plan"))
-    expect not Exec.calls.any(words => words.has("ja") and words.has("off"))
+    expect not launched().any(words => words.has("ja") and words.has("off"))
     if result.exit_code == 0 {
       expect result.stdout.ends_with("11 cleared, 0 suspect, 0 untested.\n")
       expect read_file("launches/run-1/report.txt") == result.stdout
@@ -313,7 +326,7 @@ test "each result is on disk before the next launch starts" {
     Exec.register("game", Script { steps: [:stdout("Main menu\n"), :sleep(5ms)] })
     started = each(1..=5)
     process = start_command("plan")
-    while Exec.calls.size < started and process.exit_code() is none { _ = tasks.sleep(1ms) }
+    while launched().size < started and process.exit_code() is none { _ = tasks.sleep(1ms) }
     power_loss()
     expect recorded_count() == started - 1
   })
@@ -324,7 +337,7 @@ test "a result that can't be recorded is reported, and ends the run" {
     process = start_command("plan")
     _ = tasks.sleep(1.5s)  // The second launch is ready, and is still being watched.
     set_disk_fault(:full)
-    expect process.wait_for_exit(1m) == 2 and Exec.calls.size == 2
+    expect process.wait_for_exit(1m) == 2 and launched().size == 2
     expect process.stdout().contains("2 launches: 2 passed, 0 failed.")
     expect process.stdout().contains("Stopped early: launch 2 couldn't be recorded: ")
     expect recorded_count() == 1

@@ -3,6 +3,7 @@ import exec { Script }
 import io
 import tasks
 import server/scenarios { main_host, read_file, run_command, start_command, write_file }
+import ./machine { launched }
 import ./resume { all_files, change_record, ending, expect_refusal, game_plan, healthy, with_game }
 
 with scenarios
@@ -166,7 +167,7 @@ test "a pair that passed before isn't cleared, and 'No launch passed' waits for 
 test "a run with no report can be rechecked, and so can a recheck" {
   with_game(() => {
     process = start_command("plan")
-    while Exec.calls.size < 4 and process.exit_code() is none { _ = tasks.sleep(10ms) }
+    while launched().size < 4 and process.exit_code() is none { _ = tasks.sleep(10ms) }
     process.signal(:kill)
     expect process.wait_for_exit(1m) == 137 and read_file("launches/run-1/report.txt") is none
 

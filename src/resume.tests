@@ -5,7 +5,7 @@ import server/scenarios {
   CommandResult, kill, main_host, power_loss, read_file, remove_file, run_command, start_command,
   write_file,
 }
-import ./main
+import ./machine { launched, with_plan }
 import ./record
 
 pub const game_plan = """
@@ -22,7 +22,7 @@ with scenarios
 
 // The game has two bugs, which an unbroken run finds in 11 launches.
 pub fn with_game(scene: fn()) {
-  scenarios.run(main.main, autostart: false, files: [("plan", game_plan)], () => {
+  with_plan(game_plan, () => {
     Exec.register("game", healthy)
     Exec.register("game", Script { code: 3 }, ["ja", "large"])
     Exec.register("game", Script { code: 4 }, ["de", "cloud"])
@@ -33,10 +33,10 @@ pub fn with_game(scene: fn()) {
 pub fn all_files() -> Map<Text, List<u8>> { main_host().edit_disk(disk => copy disk.files) }
 
 pub fn expect_refusal(arguments: Str, reason: Str) {
-  (files, launch_count) = (all_files(), Exec.calls.size)
+  (files, launch_count) = (all_files(), launched().size)
   result = run_command(arguments)
   expect (result.exit_code, result.stdout) == (2, "") and result.stderr.contains(reason)
-  expect all_files() == files and Exec.calls.size == launch_count
+  expect all_files() == files and launched().size == launch_count
 }
 
 pub fn ending(arguments: Str) -> (Int, Text) {
@@ -186,7 +186,7 @@ test "a run is carried on in its folder, and the limit only counts new launches"
     )
     expect ending("tidy --resume launches/run-1") == (1, whole_report)
     expect read_file("launches/run-1/report.txt") == whole_report
-    expect Exec.calls.size == 11 and not all_files().keys().any(name => name.contains("run-2"))
+    expect launched().size == 11 and not all_files().keys().any(name => name.contains("run-2"))
   })
 }
 
@@ -220,10 +220,10 @@ test "a finished run launches nothing, and gives its report and exit code again"
   with_game(() => {
     write_file("plan", each(game_plan, game_plan.replace("en de ja", "en")))
     first = ending("plan")
-    launch_count = Exec.calls.size
+    launch_count = launched().size
     remove_file("launches/run-1/report.txt")
     expect ending(resume + each("", " --max-launches 1")) == first
-    expect read_file("launches/run-1/report.txt") == first.1 and Exec.calls.size == launch_count
+    expect read_file("launches/run-1/report.txt") == first.1 and launched().size == launch_count
   })
 }
 
@@ -262,7 +262,7 @@ test "a launch whose result is half written is made again" {
     change_record(text => text[..text.size - 20])
     expect ending("{resume} --max-launches 1") == (1, report_after_three)
     expect read_file("launches/run-1/3-stopped-1/output.log") == "up\n"
-    expect ending(resume) == (1, whole_report) and Exec.calls.size == 12
+    expect ending(resume) == (1, whole_report) and launched().size == 12
   })
 }
 
@@ -349,7 +349,7 @@ test "of runners that resume a run together, one carries it on" {
   with_game(() => {
     _ = run_command("plan --max-launches 3")
     results = simulate(only: [], () => tasks.map_index(3, _ => ending(resume)))
-    expect results.sorted() == [(1, whole_report), (2, ""), (2, "")] and Exec.calls.size == 11
+    expect results.sorted() == [(1, whole_report), (2, ""), (2, "")] and launched().size == 11
   })
 }
 
@@ -401,9 +401,9 @@ test "a long pause doesn't end a resumed run, whichever call it falls in" {
     _ = run_command("plan --max-launches 2")
     change_record(text => text[..text.size - 20])
     process = start_command("{resume} --max-launches 1")
-    delay = each(0..=60)
+    delay = each(0..=80)
     _ = tasks.sleep(1ms * delay)
-    if delay == 60 { expect process.exit_code() is not none }
+    if delay == 80 { expect process.exit_code() is not none }
 
     process.signal(:stop)
     _ = tasks.sleep(1h)

@@ -119,8 +119,8 @@ pub fn run(
     outcome = launcher.run(launch, folder.path, number) catch e {
       end: End = match e {
         NoOutcome(:interrupted) => :interrupted
+        NoOutcome(_) | io.Error(_) if tasks.is_canceled() => :interrupted
         NoOutcome(:cannot_start(reason)) => :broke("launch {number} couldn't start: {reason}")
-        io.Error(_) if tasks.is_canceled() => :interrupted
         io.Error(failure) => :broke(failure.unquoted())
       }
 
