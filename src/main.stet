@@ -1,5 +1,7 @@
 // pairlaunch PLAN: smoke-tests a program with every allowed pair of its options' values.
 import cli
+import exec
+import file_details
 import io
 import sockets
 import system
@@ -20,6 +22,29 @@ import ./strategy
 // Nothing is started but through Launcher.run, which only takes an allowed launch, and by the
 // leader that it hands the launch to.
 claim never uses programs except [Launcher.run, leader.lead]
+
+// A run's path may come to lead to another run. So nothing is changed by its path, but only through
+// a folder or a file that the runner has open.
+claim never uses files except [
+  files.read,
+  exec.start,
+  io.sync_parent,
+  file_details.folder_of,
+  io.Folder.open_or_create,
+  io.Folder.open_to_edit,
+  io.Folder.lock,
+  io.Folder.make_folders,
+  io.Folder.save,
+  io.Folder.create_new,
+  io.Folder.rename_new,
+  io.Folder.sync,
+  io.Folder.open_appender,
+  io.File.add,
+  io.File.write_at,
+  io.Appender.cut_to,
+  io.Appender.add,
+  io.Appender.sync,
+]
 
 type LaunchLimit = Int where it >= 1
 
