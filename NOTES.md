@@ -29,6 +29,7 @@ None.
 14. Only one runner works on a run at a time. A refusal launches and changes nothing, and a recheck
     never changes the run that it rechecks.
 15. No launch is reported as logging a text that it didn't.
+16. A runner never changes another run's files, even if that run takes its folder's path.
 
 ## Other rules
 - Launches run one at a time, since games compete for the display and the GPU.
@@ -77,6 +78,9 @@ None.
   user's own file. An `env` line overrides any of these. The system's temporary folder is shared.
 - A result that can't be recorded ends the run with 2. It's in that report, but a resumed run makes
   the launch again.
+- A runner whose folder has been moved saves neither its last result nor its report there, since
+  that launch may have failed for the loss of its home. Resuming the moved run makes it again.
+  A folder counts as moved once its real path has changed, even if a link is left at the old one.
 - Only the record is synced to disk. A power cut can still cost the latest launches' logs and saves.
 - A run's folder appears with its record already in it. A runner that's killed before then leaves no
   run, and at most a hidden folder such as `.starting-1` beside the runs.

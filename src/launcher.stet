@@ -1,7 +1,6 @@
 // Runs one launch in a fresh folder, and sees it to its end.
 import children { Children }
 import exec { Exec }
-import file_details
 import io
 import json
 import shlex
@@ -14,7 +13,7 @@ import ./outcome { Ending, Lookout, Outcome, TextSearch }
 import ./output_log { OutputLog }
 import ./pauses { despite_pauses, unless_paused }
 import ./plan { Plan }
-import ./run_folder { set_aside }
+import ./run_folder { RunFolder, set_aside }
 import ./space { Launch }
 import ./template { Folders }
 
@@ -41,38 +40,39 @@ pub type NoOutcome = cannot_start(Text) | interrupted
 pub data Launcher { plan: Plan, plan_folder: Text } where plan_folder.starts_with("/")
 
 // Makes attempts until one isn't paused, which gets the folder that's named by `number`.
-pub fn Launcher.run(self, launch: Launch, run_folder: Path, number: Int) -> Outcome {
+pub fn Launcher.run(self, launch: Launch, folder: RunFolder, number: Int) -> Outcome {
   // No launch contains a forbidden pair.
   proved require @plan.space.allows(launch)
 
   // Only an attempt that was thrown away is followed by another, which has the same values.
-  claim before Launcher.attempt(_, tried, _) {
+  claim before Launcher.attempt(_, tried, _, _) {
     tried == launch and not Launcher.attempt returned some(_) and not Launcher.attempt failed _
   }
 
   claim if succeeds { last Launcher.attempt returned some(result) }
 
-  folder: Path = "{run_folder}/{number}"
+  folder.check_place()
   loop {
     // A signal that was sent during a pause may not have canceled this task yet, so this asks too.
     (seen, signal) =
-      sockets.until_signal(stop_signals, time_to_stop, () => @attempt(launch, folder))
+      sockets.until_signal(stop_signals, time_to_stop, () => @attempt(launch, folder, number))
     if signal is not none or tasks.is_canceled() { fail NoOutcome.interrupted }
     if seen is some(counted) { return counted }
 
-    aside = set_aside(run_folder, number, :paused)
+    folder.check_place()
+    aside = set_aside(folder.files, number, :paused)
     io.print_error(
       "paused during launch {number}, so it starts again (the discarded attempt is in {aside})"
     )
   }
 }
 
-// Makes `folder`, which mustn't exist yet. It gets the command, the output, and a folder `home`,
-// which is empty when the program starts in it.
+// Makes the launch's folder, which mustn't exist yet. It gets the command, the output, and a folder
+// `home`, which is empty when the program starts in it.
 //
 // Returns none if the runner was paused. The program and its time limits go on during a pause, but
 // nobody reads its output, so it could be misjudged either way.
-fn Launcher.attempt(self, launch: Launch, folder: Path) -> Outcome? {
+fn Launcher.attempt(self, launch: Launch, folder: RunFolder, number: Int) -> Outcome? {
   proved require @plan.space.allows(launch)
 
   // An attempt is thrown away just if a pause was reported during it.
@@ -81,23 +81,26 @@ fn Launcher.attempt(self, launch: Launch, folder: Path) -> Outcome? {
   // One that counts has the outcome that was seen.
   claim if succeeds and result is some(counted) { Launcher.watch returned counted }
 
-  home: Path = "{folder}/home"
-  file_details.make_folder(folder, 0o777, durable: false)
-  file_details.make_folder(home, 0o777, durable: false)
+  if folder.files.exists("{number}") { fail folder.files.error("{number}", :exists) }
+  folder.files.make_folders("{number}/home", durable: false)
 
-  folders = Folders { plan: @plan_folder, launch: io.real_path(home) }
+  folders = Folders { plan: @plan_folder, launch: "{folder.real_path}/{number}/home" }
   words = @command(launch, folders)
   variables = @variables(launch, folders)
   script = as_script(folders.launch, variables, words)
   despite_pauses(
-    () => io.save("{folder}/command.sh", system.raw_name_bytes(script), durable: false)
+    () => folder.files.save("{number}/command.sh", system.raw_name_bytes(script), durable: false)
   )
-  var log = OutputLog.new(io.create_new("{folder}/output.log", replacing: none), kept_log_bytes)
+  log_file = folder.files.create_new("{number}/output.log", replacing: none)
+  var log = OutputLog.new(log_file, kept_log_bytes)
 
   // A signal that came since the last launch only cancels this task at a wait.
   if tasks.sleep(0s) is not :woke { fail NoOutcome.interrupted }
 
   unless_paused(() => {
+    // The game finds its home by a path, which may lead elsewhere after an earlier pause.
+    folder.check_place()
+    home: Path = "{folder.path}/{number}/home"
     var running = Children<()>.new(0)
     game = start_game(Job { words, variables }, home, edit running)
     @watch(edit running, game, edit log) catch e {

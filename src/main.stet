@@ -124,6 +124,7 @@ fn run(options: Options) -> u8 {
     not has_any_result()
       or Launcher.run failed _
       or RunFolder.add_result failed _
+      or RunFolder.check_place failed _
       or not have_all_passed()
   }
 
@@ -154,7 +155,7 @@ fn run(options: Options) -> u8 {
   var (folder, record) = open_run(options, test_plan, plan_folder, covering)
   series = recheck.series(record.header.rechecks, covering)
   launcher = Launcher { plan: test_plan, plan_folder }
-  (done, signal) = sockets.until_signal(
+  var (done, signal) = sockets.until_signal(
     stop_signals,
     time_to_stop,
     () => session.run(launcher, series, edit folder, record.trials, options.max_launches),
@@ -163,10 +164,17 @@ fn run(options: Options) -> u8 {
   // Shells expect a program to end by the signal that it received. This waits for main to return.
   if signal is some(received) { Signals.exit_with_signal(received) }
 
+  // This outranks any other end, and may have been its cause.
+  folder.check_place() catch _ { done.end = :moved }
+
   text = report.full(test_plan.space, series, record.header.rechecks, done)
+  if done.end is :moved {
+    io.write_stdout(text)
+    return done.exit_code()
+  }
 
   // Each copy of the report is attempted, even if the other can't be written.
-  despite_pauses(() => io.save("{folder.path}/report.txt", text)) catch e {
+  despite_pauses(() => folder.files.save("report.txt", text)) catch e {
     io.write_stdout(text)
     fail e
   }

@@ -112,6 +112,7 @@ fn summary(coverage: Coverage, session: Session) -> Text {
     :finished => counts
     :out_of_launches => "{counts}Stopped early, at the limit on launches.\n"
     :interrupted => "{counts}Stopped early, by a signal.\n"
+    :moved => "{counts}Stopped early: the run's folder was moved or removed\n"
     :broke(reason) => "{counts}Stopped early: {printf.replace_control_chars(reason)}\n"
   }
 }

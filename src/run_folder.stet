@@ -10,49 +10,84 @@ import ./recheck
 import ./record { Record }
 import ./strategy
 
-// Other runners are kept out until this is dropped.
-pub type RunFolder { pub readonly path: Path, lock: io.Lock, record_size: Size }
+// Other runners are kept out until this is dropped. The folder is only changed through `files`,
+// which stays with it, wherever `path` may come to lead.
+pub type RunFolder {
+  pub readonly path: Path,
+  pub readonly real_path: Text,
+  pub readonly files: io.Folder,
+  lock: io.Lock,
+  record_size: Size,
+}
+
+// The run's folder has been moved, removed or replaced.
+pub data Moved {}
+
+pub fn RunFolder.check_place(self) {
+  is_there = @is_at_path() catch e {
+    // Any other failure is the disk's, and doesn't say where the folder is.
+    e.reason is not :missing | :not_folder | :denied | :invalid
+  }
+
+  if not is_there { fail Moved {} }
+}
+
+fn RunFolder.is_at_path(self) -> Bool {
+  (some(found), some(own)) = (io.stat(@path), @files.stat()) else return false
+  found.is_same_file(own) and io.real_path(@path) == @real_path
+}
 
 // Why an earlier run can't be picked up. Nothing has been changed.
 pub data Refusal { message: Text }
 
 pub fn refusal(folder: Path, reason: Str) -> Refusal { Refusal { message: "{folder}: {reason}" } }
 
-fn record_path(folder: Path) -> Path { "{folder}/record" }
+const record_name = "record"
 
 // Makes the next of run-1, run-2 and so on. Runs that start together get different ones.
-pub fn create(results: Path, record: Record) -> RunFolder {
-  despite_pauses(() => io.make_folders(results))
+pub fn create(results_path: Path, record: Record) -> RunFolder {
+  results = despite_pauses(() => io.Folder.open_or_create(results_path))
+  real_results = io.real_path(results_path)
 
   // It only gets its name once it's locked and has a record, so any run that's there can be
   // resumed.
-  draft = make_draft(results)
-  lock = despite_pauses(() => io.lock("{draft}/"))
+  (draft_name, draft, lock) = make_draft(results)
   text = record.text()
-  despite_pauses(() => io.save(record_path(draft), text))
+  despite_pauses(() => draft.save(record_name, text))
 
-  names = despite_pauses(() => io.list_names(results))
+  names = despite_pauses(() => results.list_names())
   numbers = names.filter_map(name => u32.of(try (try name.strip_prefix("run-")).to_int()))
   var number = Int(numbers.max() else 0)
   loop {
     number += 1
-    path: Path = "{results}/run-{number}"
-    io.rename_new(draft, path, durable: false) catch io.Error { reason: :exists, .. } { continue }
-    despite_pauses(() => io.sync(results))
-    return RunFolder { path, lock, record_size: text.size }
-  }
-}
-
-fn make_draft(results: Path) -> Path {
-  var number = 0
-  loop {
-    number += 1
-    draft: Path = "{results}/.starting-{number}"
-    file_details.make_folder(draft, 0o777, durable: false) catch io.Error { reason: :exists, .. } {
+    name = "run-{number}"
+    results.rename_new(draft_name, name, durable: false) catch io.Error { reason: :exists, .. } {
       continue
     }
 
-    return draft
+    despite_pauses(() => results.sync())
+    return RunFolder {
+      path: "{results_path}/run-{number}",
+      real_path: "{real_results.trim_suffix("/")}/{name}",
+      // It's the same handle, but its failures give the new name.
+      files: file_details.folder_of(io.File.of(draft.into_handle(), results.name_of(name))),
+      lock,
+      record_size: text.size,
+    }
+  }
+}
+
+// Returns the name of an empty folder, opened and locked. Other runners may be after the same one.
+fn make_draft(results: io.Folder) -> (Text, io.Folder, io.Lock) {
+  var number = 0
+  loop {
+    number += 1
+    name = ".starting-{number}"
+    if results.exists(name) { continue }
+    results.make_folders(name, durable: false)
+    draft = results.subfolder(name) catch io.Error { reason: :missing, .. } { continue }
+    lock = draft.lock(0s) catch io.Error { reason: :busy, .. } { continue }
+    if despite_pauses(() => draft.list_names()).is_empty() { return (name, draft, lock) }
   }
 }
 
@@ -69,11 +104,16 @@ pub fn resume(path: Path, plan: Plan, plan_folder: Str, cover: Cover) -> (RunFol
   }
 
   // The results are those of this run's own record, and a refusal changes nothing.
-  claim if succeeds { last read_record(path) returned saved and saved == result.1 }
-  claim if fails Refusal(_) { io.save never called and set_aside never called }
+  claim if succeeds {
+    last read_record(path, _) returned saved and saved == result.1
+  }
 
-  lock = lock_or_refuse(path, is_shared: false)
-  record = read_record(path)
+  claim if fails Refusal(_) { io.Folder.save never called and set_aside never called }
+
+  files = io.Folder.open_to_edit(path)
+  real_path = io.real_path(path)
+  lock = lock_or_refuse(path, files, is_shared: false)
+  record = read_record(path, files)
   if record.header.plan_folder != plan_folder {
     fail refusal(path, "it began with a plan in another folder, {record.header.plan_folder}")
   }
@@ -89,38 +129,34 @@ pub fn resume(path: Path, plan: Plan, plan_folder: Str, cover: Cover) -> (RunFol
 
   // This drops a half-written result, and syncs whatever the last runner didn't live to.
   text = record.text()
-  despite_pauses(() => io.save(record_path(path), text))
+  despite_pauses(() => files.save(record_name, text))
   despite_pauses(() => io.sync_parent(path))
 
   cut_off = record.trials.size + 1
-  if io.exists("{path}/{cut_off}") {
-    aside = set_aside(path, cut_off, :stopped)
-    despite_pauses(() => io.sync(path))
+  if files.exists("{cut_off}") {
+    aside = set_aside(files, cut_off, :stopped)
+    despite_pauses(() => files.sync())
     io.print_error("launch {cut_off} was cut off, so it starts again (its files are in {aside})")
   }
 
-  (RunFolder { path, lock, record_size: text.size }, record)
+  (RunFolder { path, real_path, files, lock, record_size: text.size }, record)
 }
 
 // Reads an earlier run, and leaves it as it is.
 pub fn read(path: Path) -> Record {
-  _lock = lock_or_refuse(path, is_shared: true)
-  read_record(path)
+  files = io.Folder.open_to_read(path)
+  _lock = lock_or_refuse(path, files, is_shared: true)
+  read_record(path, files)
 }
 
-fn lock_or_refuse(path: Path, is_shared: Bool) -> io.Lock {
-  despite_pauses(() => {
-    folder = if is_shared { io.Folder.open_to_read(path) } else { io.Folder.open_to_edit(path) }
-    folder.lock(0s, is_shared)
-  }) catch io.Error { reason: :busy, .. } {
+fn lock_or_refuse(path: Path, files: io.Folder, is_shared: Bool) -> io.Lock {
+  despite_pauses(() => files.lock(0s, is_shared)) catch io.Error { reason: :busy, .. } {
     fail refusal(path, "another runner is working on it")
   }
 }
 
-fn read_record(path: Path) -> Record {
-  contents = despite_pauses(
-    () => io.read(record_path(path))
-  ) catch io.Error { reason: :missing, .. } {
+fn read_record(path: Path, files: io.Folder) -> Record {
+  contents = despite_pauses(() => files.read(record_name)) catch io.Error { reason: :missing, .. } {
     fail refusal(path, "it has no record, so it isn't a run, or an older pairlaunch made it")
   }
 
@@ -128,7 +164,7 @@ fn read_record(path: Path) -> Record {
 
   // A launch only starts once the result before it is on disk, so no crash could have lost that.
   next = saved.trials.size + 1
-  if io.exists("{path}/{next + 1}") {
+  if files.exists("{next + 1}") {
     fail refusal(path, "its record is damaged, since it has lost the result of launch {next}")
   }
 
@@ -138,21 +174,17 @@ fn read_record(path: Path) -> Record {
 // Why an attempt doesn't count.
 pub type Discard = paused | stopped
 
-// Moves an attempt's files to the first free name such as 7-paused-1, and returns that.
-pub fn set_aside(run_folder: Path, number: Int, why: Discard) -> Path {
+// Moves an attempt's files to the first free name such as 7-paused-1, and returns its path.
+pub fn set_aside(files: io.Folder, number: Int, why: Discard) -> Text {
   var count = 0
   loop {
     count += 1
-    aside: Path = "{run_folder}/{number}-{why.name}-{count}"
-    io.rename_new(
-      "{run_folder}/{number}",
-      aside,
-      durable: false,
-    ) catch io.Error { reason: :exists, .. } {
+    aside = "{number}-{why.name}-{count}"
+    files.rename_new("{number}", aside, durable: false) catch io.Error { reason: :exists, .. } {
       continue
     }
 
-    return aside
+    return files.name_of(aside)
   }
 }
 
@@ -160,9 +192,12 @@ pub fn set_aside(run_folder: Path, number: Int, why: Discard) -> Path {
 pub fn RunFolder.add_result(edit self, number: Int, trial: Trial) {
   claim if succeeds { last io.Appender.sync returned _ }
 
+  // The launch may have failed because its home was taken away.
+  @check_place()
+
   line = record.result_line(number, trial)
   tasks.uncanceled(forever, () => despite_pauses(() => {
-    var file = io.open_appender(record_path(@path))
+    var file = @files.open_appender(record_name)
     file.cut_to(@record_size)  // A try that a pause cut short may have left the line there.
     file.add(line)
     file.sync()

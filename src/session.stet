@@ -7,12 +7,12 @@ import ./cover { Cover }
 import ./evidence { Trial, times_tried }
 import ./follow_up
 import ./launcher { Launcher, NoOutcome }
-import ./run_folder { RunFolder }
+import ./run_folder { Moved, RunFolder }
 import ./space { Launch, Option, Pair, Space, combination_count }
 import ./strategy
 
 // Why there were no more launches.
-pub type End = finished | out_of_launches | interrupted | broke(Text)
+pub type End = finished | out_of_launches | interrupted | moved | broke(Text)
 
 pub data Session { trials: List<Trial>, end: End }
 
@@ -116,8 +116,9 @@ pub fn run(
 
     proof trials_are_few(launcher.plan.space, trials)
     number = trials.size + 1
-    outcome = launcher.run(launch, folder.path, number) catch e {
+    outcome = launcher.run(launch, folder, number) catch e {
       end: End = match e {
+        Moved(_) => :moved
         NoOutcome(:interrupted) => :interrupted
         NoOutcome(_) | io.Error(_) if tasks.is_canceled() => :interrupted
         NoOutcome(:cannot_start(reason)) => :broke("launch {number} couldn't start: {reason}")
@@ -130,7 +131,12 @@ pub fn run(
     trial = Trial { launch, outcome }
     trials.push(trial)
     folder.add_result(number, trial) catch e {
-      return Session { trials, end: :broke("launch {number} couldn't be recorded: {e.unquoted()}") }
+      end: End = match e {
+        Moved(_) => :moved
+        io.Error(failure) => :broke("launch {number} couldn't be recorded: {failure.unquoted()}")
+      }
+
+      return Session { trials, end }
     }
 
     io.print_error("launch {number} {place_in(cover, number)}: {outcome.describe()}")
@@ -155,7 +161,7 @@ pub fn Session.exit_code(self) -> u8 {
     any trial in @trials { not trial.outcome.passed() }
   }
 
-  if @end is :broke(_) { return 2 }
+  if @end is :moved | :broke(_) { return 2 }
   if @trials.any(trial => not trial.passed()) { return 1 }
   if @end is :finished { 0 } else { 3 }
 }
