@@ -3,21 +3,10 @@
 set -eu
 . "$(dirname "$0")/helpers.sh"
 
-# Runs a bash game with the body $1, which should get the verdict $2. Other arguments are plan lines.
-judge() {
-  body=$1 verdict=$2
-  shift 2
-  one_launch "$body" 'fatal FATAL' "$@"
-  sed -i '1s/sh$/bash/' game
-  if [ "$verdict" = passed ]; then exit_code=0; else exit_code=1; fi
-  expect_exit $exit_code "$PROGRAM" plan --max-launches 1
-  expect_text out "a=1  b=1  $verdict"
-}
-
 stamp='exec > >(while read -r line; do sleep 0.05; echo "$(date +%T) $line"; done) 2>&1'
-start judge "$stamp; echo up; sleep 0.2; echo FATAL" 'logged FATAL' 'watch 3s'
-start judge 'exec > >(tee game.log) 2>&1; echo up' passed
-start judge 'exec > >(tee game.log) 2>&1; (sleep 6; echo FATAL) & echo up' passed 'watch 3s'
+start expect_verdict "$stamp; echo up; sleep 0.2; echo FATAL" 'logged FATAL' 'watch 3s'
+start expect_verdict 'exec > >(tee game.log) 2>&1; echo up' passed
+start expect_verdict 'exec > >(tee game.log) 2>&1; (sleep 6; echo FATAL) & echo up' passed 'watch 3s'
 wait_for_cases
 
 # Starts a helper by the command $1, which runs $2 once the game is gone. The game waits until the
@@ -28,7 +17,7 @@ helper() {
 }
 
 logs_last_words() {
-  judge "ulimit -c 0; $(helper "$1" 'sleep 0.3; echo up FATAL'); $2" "$3" 'watch 1m'
+  expect_verdict "ulimit -c 0; $(helper "$1" 'sleep 0.3; echo up FATAL'); $2" "$3" 'watch 1m'
   expect_text launches/run-1/1/output.log 'up FATAL'
 }
 
@@ -42,19 +31,19 @@ wait_for_cases
 
 # The second isn't cut short by the watch or the time limit, and doesn't lengthen the limit.
 is_ready_too_late() {
-  judge '(sleep 3.1; echo up) & sleep 2.5' 'exited with 0 before it was ready' 'timeout 3s'
+  expect_verdict '(sleep 3.1; echo up) & sleep 2.5' 'exited with 0 before it was ready' 'timeout 3s'
   expect_text launches/run-1/1/output.log up
 }
 
 start is_ready_too_late
-start judge "$(helper '' 'echo up; sleep 0.3; echo FATAL')" 'logged FATAL' 'watch 0s'
-start judge "$(helper '' 'sleep 0.5; echo FATAL'); echo up" 'logged FATAL' 'watch 400ms'
+start expect_verdict "$(helper '' 'echo up; sleep 0.3; echo FATAL')" 'logged FATAL' 'watch 0s'
+start expect_verdict "$(helper '' 'sleep 0.5; echo FATAL'); echo up" 'logged FATAL' 'watch 400ms'
 
 # Nor is it any longer, even for a helper that ignores SIGTERM or never stops printing.
 for watch in 500ms 1m; do
-  start judge "$(helper '' 'trap "" TERM; sleep 2; echo FATAL'); echo up" passed "watch $watch"
+  start expect_verdict "$(helper '' 'trap "" TERM; sleep 2; echo FATAL'); echo up" passed "watch $watch"
 done
-start judge "$(helper '' 'while :; do echo loading; sleep 0.01; done'); echo up" passed
+start expect_verdict "$(helper '' 'while :; do echo loading; sleep 0.01; done'); echo up" passed
 
 # A second for each of these launches would be 30 in all.
 waits_no_longer() {
@@ -66,8 +55,8 @@ start waits_no_longer
 wait_for_cases
 
 # Sparing the helpers doesn't cost the game its terminal, its process group or any signal.
-start judge 'echo up; echo FATAL > /dev/tty' 'logged FATAL' 'watch 1m'
-start judge 'stty -echo < /dev/tty && kill -0 -- -$$ && echo up' passed
-start judge 'echo up; kill -HUP $$' 'killed by SIGHUP after it was ready' 'watch 1m'
-start judge 'trap "" USR1 TERM; kill -USR1 0; kill 0; echo up' passed
+start expect_verdict 'echo up; echo FATAL > /dev/tty' 'logged FATAL' 'watch 1m'
+start expect_verdict 'stty -echo < /dev/tty && kill -0 -- -$$ && echo up' passed
+start expect_verdict 'echo up; kill -HUP $$' 'killed by SIGHUP after it was ready' 'watch 1m'
+start expect_verdict 'trap "" USR1 TERM; kill -USR1 0; kill 0; echo up' passed
 wait_for_cases

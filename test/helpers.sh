@@ -27,6 +27,17 @@ one_launch() {
   printf '%s\n' 'run ./game {here} {a} {b}' 'ready up' 'option a 1' 'option b 1' "$@" > plan
 }
 
+# Runs a bash game with the body $1, which should get the verdict $2. Other arguments are plan lines.
+expect_verdict() {
+  body=$1 verdict=$2
+  shift 2
+  one_launch "$body" 'fatal FATAL' "$@"
+  sed -i '1s/sh$/bash/' game
+  if [ "$verdict" = passed ]; then exit_code=0; else exit_code=1; fi
+  expect_exit $exit_code "$PROGRAM" plan --max-launches 1
+  expect_text out "a=1  b=1  $verdict"
+}
+
 is_running() {
   [ -e "/proc/$1" ] && ! grep -qs '^State:.Z' "/proc/$1/status"
 }
