@@ -46,3 +46,27 @@ END
 start is_blamed_and_resumed
 start expect_verdict 'echo up; kill -STOP $$' "$frozen"
 wait_for_cases
+
+# Whoever suspends it, by whichever signal, and however it then takes being stopped.
+for freeze in 'kill -STOP $$' 'kill -TSTP $$' 'kill -STOP 0' '(sleep 0.2; kill -STOP $$) & wait'; do
+  for on_term in - '""' '"exit 0"' '"echo FATAL; exit 3"' '"kill -SEGV $$"'; do
+    start expect_verdict "ulimit -c 0; trap $on_term TERM; echo up; $freeze; sleep 9 & wait" "$frozen"
+  done
+done
+wait_for_cases
+
+# Its name is next to its state in /proc, and a helper can get it ready.
+named() { echo "printf '$1' > /proc/\$\$/comm"; }
+until_suspended='until grep -q "^State:.T" /proc/$$/status; do sleep 0.02; done'
+start expect_verdict "$(named 'x) S ('); echo up; kill -STOP \$\$" "$frozen"
+start expect_verdict "($until_suspended; echo up) & kill -STOP \$\$" "$frozen" 'watch 0s'
+
+# None of these is suspended at that moment.
+start expect_verdict "$(named 'x) T ('); echo up; sleep 9 & wait" passed
+start expect_verdict 'sleep 9 & kill -STOP $!; echo up; exec sleep 9' passed
+start expect_verdict 'trap "kill -STOP $$" TERM; echo up; sleep 9 & wait' passed
+thawed="($until_suspended; kill -CONT \$\$) & echo up; kill -STOP \$\$"
+start expect_verdict "$thawed; exec sleep 9" passed
+start expect_verdict "$thawed; echo FATAL; exec sleep 9" 'logged FATAL'
+start expect_verdict "$thawed; exit 3" 'exited with 3 after it was ready'
+wait_for_cases
