@@ -10,9 +10,9 @@ None.
 3. Every allowed pair is listed once, as cleared, suspect or untested.
 4. One crash doesn't hide other pairs: every pair that can be launched is launched, and the pairs of
    a failed launch get another chance.
-5. A launch passes only if it printed the ready message in time, didn't crash, and logged none of
-   the plan's fatal texts. So one that logged a fatal text never clears a pair, even if a helper
-   only passed it on in the second after the started process had ended.
+5. A launch passes only if it printed the ready message in time, didn't crash, wasn't frozen when
+   its watch ended, and logged none of the plan's fatal texts. So one that logged a fatal text never
+   clears a pair, even if a helper only passed it on in the second after the started process ended.
 6. No launch affects the next: each has a fresh folder, and leaves no process behind.
 7. Nothing that was in a passing launch is blamed. Once anything has passed, each failure is blamed
    on something or is reported as unreliable.
@@ -42,6 +42,9 @@ None.
 - The started process runs as it would from a shell: it leads its terminal's foreground process
   group, and its parent, a copy of the runner, leads the session. If that copy is killed, so is the
   launch, by SIGKILL.
+- A frozen launch keeps that verdict however it ends once it's stopped. A process that a debugger
+  holds isn't frozen. One that's suspended by SIGTTIN or SIGTTOU is continued, the first time, since
+  it may only have used its terminal too early.
 - The same plan gives the same series, and the same results give the same follow-ups.
 - A suspect is retried until it has failed twice as a launch's only suspect, or three times if it
   can't be launched without others. It gets more tries while they can isolate it further, or leave

@@ -230,33 +230,44 @@ fn Launcher.watch(
 
   claim if succeeds and result.logged is some(text) { log.has_got(text, since: old log.output) }
 
+  // One that's found suspended when its time is up never passes.
+  claim if succeeds and Game.state returned :suspended {
+    result.ending is :frozen and not result.passed()
+  }
+
   var deadline = Clock.monotonic() + @plan.time_limit
   var lookout = Lookout.new(@plan.ready_message)
   var fatal = TextSearch.new(@plan.fatal_texts)
-  var was_ready = false, is_time_up = false, is_stopping = false
+  var was_ready = false, at_deadline: State? = none
   while not tasks.is_canceled() {
     invariant log.output == old log.output + fatal.output and fatal.texts == @plan.fatal_texts
+    invariant if Game.state returned :suspended { at_deadline is some(:suspended) }
 
     time_left = deadline - Clock.monotonic()
     match running.next() {
       none if time_left > 0s => _ = tasks.within(time_left, () => running.wait())
-      none if not is_time_up => {
-        is_time_up = true
+      none if at_deadline is none => {
+        at_deadline = game.state()
 
         // A game that has ended isn't stopped, so that its helpers get the rest of their time.
-        is_stopping = game.ending() is none and not has_ended(game.pid)
-        if is_stopping { signal_all(running, :term) }
+        if at_deadline is not some(:ended) { signal_all(running, :term) }
         deadline = Clock.monotonic() + grace
         running.set_time_limit((), leader_time)
       }
       none => {
         // The leader kills the game, and whatever else is left is killed once it has said so.
-        if is_stopping and game.ending() is not none { signal_all(running, :kill) }
+        if at_deadline is not some(:ended) and game.ending() is not none {
+          signal_all(running, :kill)
+        }
+
         running.wait()
       }
       some(:output(_, piece)) => {
         // Output goes on arriving after a launch is too late.
-        if not was_ready and not is_time_up and time_left > 0s and lookout.sees_message(piece) {
+        if not was_ready
+            and at_deadline is none
+            and time_left > 0s
+            and lookout.sees_message(piece) {
           was_ready = true
           deadline = Clock.monotonic() + @plan.watch_time
         }
@@ -270,11 +281,7 @@ fn Launcher.watch(
 
         // A game whose leader has gone without a word was killed along with it.
         ending = game.ending() else :killed(SignalKind.kill.number)
-        return Outcome {
-          was_ready,
-          ending: if is_stopping { after_stop(ending) } else { ending },
-          logged: fatal.found,
-        }
+        return Outcome { was_ready, ending: judge(ending, at_deadline), logged: fatal.found }
       }
       some(:writable(_)) => {}
     }
@@ -305,7 +312,24 @@ fn stop_and_finish_log(edit running: Children<()>, edit log: OutputLog) {
   log.flush()
 }
 
-// A process's end is only announced once its memory, and its helpers', has been freed. That takes a
+type State = running | suspended | ended
+
+fn Game.state(self) -> State {
+  if @ending() is not none or has_ended(@pid) { return :ended }
+  if is_suspended(@pid) { :suspended } else { :running }
+}
+
+// Any thread will do, since the first may have exited, and another be held up in a disk call. A
+// debugger's stop has a small t.
+fn is_suspended(pid: Int) -> Bool {
+  listing: Path = "/proc/{pid}/task"
+  threads = io.list_names(listing) catch _ { return false }
+  threads.any(thread => {
+    io.read("{listing}/{thread}/status").contains("\nState:\tT") catch _ { false }
+  })
+}
+
+// A process's end is only announced once its memory has been freed. That takes a
 // while for a game, and meanwhile each of its threads is listed with no memory, or not at all.
 fn has_ended(pid: Int) -> Bool {
   listing: Path = "/proc/{pid}/task"
@@ -318,8 +342,12 @@ fn has_ended(pid: Int) -> Bool {
 
 fn has_vanished(entry: Path) -> Bool { io.exists("/proc/self") and not io.exists(entry) }
 
-// Once a game is being stopped, only a crash counts.
-fn after_stop(ending: Ending) -> Ending {
+// `at_deadline` is the game's state when its time ran out, if it did.
+fn judge(ending: Ending, at_deadline: State?) -> Ending {
+  if at_deadline is none | some(:ended) { return ending }
+  if at_deadline is some(:suspended) { return :frozen }
+
+  // Once a game is being stopped, only a crash counts.
   match ending {
     // A program that crashed may still have been dumping its core when its time ran out.
     :killed(signal) if outcome.is_crash(signal) => ending

@@ -84,13 +84,16 @@ fn see_to_end(game: exec.ChildId, stops: sockets.SignalQueue) -> Ending {
 
 // Returns none if the wait is canceled or runs out of time.
 fn wait_for(game: exec.ChildId) -> Ending? {
+  var was_continued = false
   loop {
     match Exec.wait(game) {
       :exited(code) => return :exited(code)
       :killed(signal) => return :killed(signal)
       // The game may have used the terminal in the moment before it was given it.
-      :stopped(signal) => if SignalKind.of_number(signal) is some(:ttin | :ttou) {
+      :stopped(signal) => if SignalKind.of_number(signal) is some(:ttin | :ttou)
+          and not was_continued {
         _ = Exec.signal(game, :cont, true)
+        was_continued = true
       }
       else => return none
     }

@@ -5,14 +5,15 @@ import unix { SignalKind }
 import ./space { spell }
 
 // `stopped` means that it was still running when its time was up, and was stopped from here.
-pub type Ending = exited(Int) | killed(Int) | stopped
+// `frozen` means that it was suspended by a signal at that time.
+pub type Ending = exited(Int) | killed(Int) | stopped | frozen
 
 // `logged` is the first of the plan's fatal texts that it printed, if it printed any.
 pub data Outcome { was_ready: Bool, ending: Ending, logged: Text? = none }
 
 pub fn Outcome.passed(self) -> Bool {
-  // Neither a launch that never got ready nor one that crashed can pass.
-  claim if not @was_ready or @ending is :killed(_) { not result }
+  // Neither a launch that never got ready nor one that crashed or froze can pass.
+  claim if not @was_ready or @ending is :killed(_) | :frozen { not result }
   claim if @ending is :exited(code) and code != 0 { not result }
 
   // Nor can one that logged a fatal text.
@@ -43,7 +44,8 @@ pub fn Outcome.describe(self) -> Text {
   match @ending {
     :exited(code) => "exited with {code} {moment}"
     :killed(signal) => "killed by {signal_name(signal)} {moment}"
-    :stopped => "not ready in time"
+    :frozen if @was_ready => "frozen {moment}"
+    :stopped | :frozen => "not ready in time"
   }
 }
 

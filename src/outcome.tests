@@ -5,6 +5,8 @@ test described {
   true, :exited(0)   => "passed"
   true, :exited(3)   => "exited with 3 after it was ready"
   true, :killed(11)  => "killed by SIGSEGV after it was ready"
+  true, :frozen      => "frozen after it was ready"
+  false, :frozen     => "not ready in time"
   false, :stopped    => "not ready in time"
   false, :exited(0)  => "exited with 0 before it was ready"
   false, :killed(32) => "killed by signal 32 before it was ready"
@@ -20,6 +22,7 @@ test described_with {
   "\nE:", true, :stopped     => `logged $'\x0aE:'`
   "FATAL", true, :exited(3)  => "exited with 3 after it was ready"
   "FATAL", true, :killed(11) => "killed by SIGSEGV after it was ready"
+  "FATAL", true, :frozen     => "frozen after it was ready"
   "FATAL", false, :stopped   => "not ready in time"
   "FATAL", false, :exited(0) => "exited with 0 before it was ready"
 }
