@@ -3,7 +3,7 @@ import exec { Script }
 import io
 import tasks
 import server/scenarios { main_host, read_file, run_command, start_command, write_file }
-import ./machine { launched }
+import ./machine { launched, with_plan }
 import ./resume { all_files, change_record, ending, expect_refusal, game_plan, healthy, with_game }
 
 with scenarios
@@ -225,5 +225,73 @@ test "several runners can recheck a run together" {
     for number in 2..=4 {
       expect read_file("launches/run-{number}/report.txt") == report_after_two
     }
+  })
+}
+
+const tied_plan = """
+  run game \{renderer} \{aa} \{vr} \{shadows}
+  ready up
+  option renderer gl vulkan
+  option aa fxaa taa
+  option vr off on
+  option shadows low ultra
+  forbid renderer=gl aa=taa
+  forbid renderer=vulkan aa=fxaa
+  forbid vr=on renderer=gl
+  forbid vr=on shadows=low
+  """
+
+const tied_report = """
+  Launches:
+    1  renderer=gl      aa=fxaa  vr=off  shadows=ultra  passed
+    2  renderer=vulkan  aa=taa   vr=on   shadows=ultra  exited with 1 before it was ready
+    3  renderer=vulkan  aa=taa   vr=off  shadows=low    passed
+    4  renderer=gl      aa=fxaa  vr=off  shadows=low    passed
+    5  renderer=vulkan  aa=taa   vr=off  shadows=ultra  exited with 1 before it was ready
+    6  renderer=vulkan  aa=taa   vr=off  shadows=ultra  exited with 1 before it was ready
+
+  Cleared:
+    renderer=gl aa=fxaa
+    renderer=vulkan aa=taa
+    renderer=gl vr=off
+    renderer=vulkan vr=off
+    renderer=gl shadows=low
+    renderer=gl shadows=ultra
+    renderer=vulkan shadows=low
+    aa=fxaa vr=off
+    aa=taa vr=off
+    aa=fxaa shadows=low
+    aa=fxaa shadows=ultra
+    aa=taa shadows=low
+    vr=off shadows=low
+    vr=off shadows=ultra
+
+  Untested:
+    aa=fxaa vr=on  ruled out by the forbidden pairs
+
+  Suspect:
+    renderer=vulkan vr=on
+    renderer=vulkan shadows=ultra
+    aa=taa vr=on
+    aa=taa shadows=ultra
+    vr=on shadows=ultra
+
+  Most likely responsible:
+    renderer=vulkan shadows=ultra
+      or aa=taa shadows=ultra
+      failed 3 times, last in launch 6: exited with 1 before it was ready
+
+  6 launches: 3 passed, 3 failed.
+  20 allowed pairs: 14 cleared, 5 suspect, 1 untested.
+
+  """
+
+test "a value whose one failure the real pair explains is neither blamed nor rechecked" {
+  with_plan(tied_plan, () => {
+    Exec.register("game", healthy)
+    Exec.register("game", Script { code: 1 }, ["vulkan", "ultra"])
+    expect ending("plan") == (1, tied_report)
+    expect ending("{recheck} --max-launches 1").1
+      .contains("\nRechecked:\n  renderer=vulkan shadows=ultra  failed in launch 1\n\n")
   })
 }
