@@ -16,6 +16,12 @@ spec fn explains(culprits: [Culprit], launch: Launch) -> Bool {
   any culprit in culprits { launch.has_all(culprit.combination) }
 }
 
+spec fn has_own_failure(culprits: [Culprit], at: Int, trials: [Trial]) -> Bool {
+  any trial in trials {
+    every other, culprit in culprits { trial.launch.has_all(culprit.combination) == (other == at) }
+  }
+}
+
 // The likeliest comes first. If nothing has passed, everything is equally to blame, so none is.
 pub fn culprits(trials: [Trial]) -> List<Culprit> {
   // Nothing that was in a passing launch is blamed.
@@ -33,12 +39,8 @@ pub fn culprits(trials: [Trial]) -> List<Culprit> {
     }
   }
 
-  // Nothing is blamed without a failure of its own, which the likelier culprits don't explain.
-  claim every at, culprit in result {
-    any trial in trials {
-      trial.launch.has_all(culprit.combination) and not explains(result[..at], trial.launch)
-    }
-  }
+  // Nothing is blamed without a failure of its own, which no other culprit explains.
+  claim every at in 0..result.size { has_own_failure(result, at, trials) }
 
   claim terminates
 
