@@ -48,11 +48,15 @@ None.
 - The same plan gives the same series, and the same results give the same follow-ups.
 - A suspect is retried until it has failed twice as a launch's only suspect, or three times if it
   can't be launched without others. It gets more tries while they can isolate it further, or leave
-  out a value that it has had each time that it failed alone. One that can't be launched without
-  another that has failed alone isn't retried. Three tries are enough, even if overlapping bugs then
-  leave an innocent pair suspect.
+  out a value that it has had each time that it failed alone. It isn't retried in a launch that's
+  bound to fail anyway: one that holds all the suspects of a failure that it had no part in. So it
+  may get no retry at all. Three tries are enough, even if overlapping bugs then leave an innocent
+  pair suspect.
 - Follow-ups are tried even if nothing has passed. If none passes either, nothing is blamed.
 - A value that never passed is blamed in place of its pairs, which are still listed as suspect.
+- Going from the last culprit to the first, each is dropped if the others that remain explain all
+  its failures. Rivals don't count for that. `--recheck` takes the same culprits, whatever RUN's
+  `report.txt` lists.
 - A failure whose pairs are all cleared is repeated. If it then passes, it's reported as unreliable,
   and the exit code is still 1. If not, its options are changed one at a time to find the three or
   more values that matter. A failure that's one change away, or has those values, isn't repeated.

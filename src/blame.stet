@@ -56,18 +56,8 @@ pub fn culprits(trials: [Trial]) -> List<Culprit> {
       explains(found, failure.launch) or any left in unexplained { left.launch == failure.launch }
     }
 
-    invariant every left in unexplained {
-      evidence.has_failed(trials, left.launch) and not explains(found, left.launch)
-    }
-
-    invariant every at, culprit in found {
-      any trial in trials {
-        trial.launch.has_all(culprit.combination) and not explains(found[..at], trial.launch)
-      }
-    }
-
     useful = all_candidates.filter(each => each.explained_count(unexplained) > 0)
-    best = useful.max_by(each => each.rank(unexplained)) else return found
+    best = useful.max_by(each => each.rank(unexplained)) else return drop_needless(found, trials)
     rivals = all_candidates.filter(each => each.is_rival_of(best, failures))
     found.push(Culprit {
       combination: best.combination,
@@ -76,6 +66,36 @@ pub fn culprits(trials: [Trial]) -> List<Culprit> {
 
     unexplained.retain(failure => not failure.launch.has_all(best.combination))
   }
+}
+
+// Going from the last to the first, drops each culprit whose failures the others all explain.
+fn drop_needless(take found: List<Culprit>, trials: [Trial]) -> List<Culprit> {
+  claim every culprit in result { (old found).has(culprit) }
+  claim every trial in trials {
+    explains(result, trial.launch) == explains(old found, trial.launch)
+  }
+
+  claim every at in 0..result.size { has_own_failure(result, at, trials) }
+
+  for at in reverse 0..found.size {
+    invariant at <= found.size
+    invariant every culprit in found { (old found).has(culprit) }
+    invariant every trial in trials {
+      explains(found, trial.launch) == explains(old found, trial.launch)
+    }
+
+    invariant every kept in at..found.size { has_own_failure(found, kept, trials) }
+
+    is_needed = trials.any(trial => {
+      trial.launch.has_all(found[at].combination)
+        and not found[..at].any(other => trial.launch.has_all(other.combination))
+        and not found[at + 1..].any(other => trial.launch.has_all(other.combination))
+    })
+
+    if not is_needed { _ = found.remove(at) }
+  }
+
+  found
 }
 
 // A combination that has failed and never passed. It's direct if it's a single value or was a

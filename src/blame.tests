@@ -1,4 +1,4 @@
-import ./examples { failed, passed, space_of }
+import ./examples { choice, failed, passed, space_of }
 
 fn blamed(trials: [Trial]) -> List<Text> {
   space = space_of([3, 3, 3])
@@ -27,6 +27,15 @@ test "a suspect that only failed beside a culprit isn't blamed" {
 test "the culprit with more failures comes first" {
   passes = ["010", "011", "100", "101", "120", "210"].map(text => passed(text))
   expect blamed(passes + [failed("220"), failed("000"), failed("001")]) == ["a=0 b=0", "a=2 b=2"]
+}
+
+test "of culprits that can't all be dropped, the last goes first, and its rivals explain nothing" {
+  found = ["a0", "b0", "c0"].map(text => Culprit {
+    combination: [choice(text)],
+    rivals: [[choice("d0")]],
+  })
+
+  expect drop_needless(found, [failed("0010"), failed("0100"), failed("1000")]) == found[..2]
 }
 
 test "nothing is blamed unless something passed and something failed" {
