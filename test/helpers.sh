@@ -64,3 +64,20 @@ wait_for_cases() {
   cases=
   [ $failures = 0 ] || fail "$failures cases failed"
 }
+
+# Writes a plan whose every launch fails. Each argument is how many values an option has.
+broken_plan() {
+  printf '%s\n' "run false $(seq -s ' ' -f '{o%g}' $#)" 'ready up' > plan
+  option=0
+  for size in "$@"; do
+    option=$((option + 1))
+    echo "option o$option $(seq -s ' ' "$size")" >> plan
+  done
+}
+
+# Runs that plan with $1 seconds of CPU time for the runner itself. $2 is the report's checksum.
+expect_quick() {
+  (ulimit -t "$1"; "$PROGRAM" plan > out 2> err) || [ $? = 1 ] || fail "stopped at: $(tail -1 err)"
+  [ "$(cksum < out)" = "$2" ] || fail "the report has changed: $(tail -2 out)"
+  rm -r launches
+}

@@ -1,0 +1,9 @@
+#!/bin/sh
+# If every launch fails, choosing the follow-ups still only takes seconds.
+set -eu
+. "$(dirname "$0")/helpers.sh"
+
+broken_plan $(yes 2 | head -100)
+expect_quick 30 '2102674044 317419'
+broken_plan 60 30 3
+expect_quick 60 '1106451732 362849'
