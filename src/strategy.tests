@@ -1,5 +1,6 @@
 // These run whole investigations of made-up games, and compare them with all the launches there
 // are.
+import crc
 import random
 import ./blame
 import ./evidence
@@ -184,4 +185,29 @@ test "a program that fails at random doesn't keep the launches going" (seed: u8)
   space = space_of(List.filled(10, Size(2)))
   var rng = random.new(seed)
   expect play(space, (_, _) => rng.below(2) == 0).size < 300
+}
+
+// A checksum of the launches for some drawn games. Half of them always fail, or nearly always.
+fn checksum_of_launches(game_count: Int) -> u32 {
+  var sum: u32 = 0, rng = random.new(1)
+  for game in 0..game_count {
+    sizes = List.filled_by(2 + rng.below(4), _ => Size(1 + rng.below(4)))
+    picks = List.filled_by(12, _ => u8(rng.below(256)))
+    space = space_of(sizes, pick_pairs(sizes, picks[..rng.below(7)]))
+    bugs = pick_pairs(sizes, picks[6 + rng.below(6)..]).map(bad => bad.choices())
+    trials = play(space, (launch, _) => match game % 4 {
+      0 => false
+      1 => rng.below(10) == 0
+      2 => not crashes(bugs, launch)
+      else => not crashes(bugs, launch) and launch.values[0] != 1 and rng.below(10) != 0
+    })
+
+    sum = crc.crc32(sum, "{trials.map(trial => trial.launch.values)}")
+  }
+
+  sum
+}
+
+test "the follow-ups stay the same from one release to the next" {
+  expect checksum_of_launches(200) == 2629817057
 }
