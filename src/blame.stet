@@ -138,12 +138,14 @@ fn candidates(trials: [Trial], failures: [Failure]) -> List<Candidate> {
     }
 
     spec midway = is_direct
-    for suspect in failure.suspects {
+    for done, suspect in failure.suspects {
       invariant every key: List<Choice> {
         if midway.has(key) { is_direct.has(key) }
       }
 
-      invariant every pair in failure.suspects { _rest.has(pair) or is_direct.has(pair.choices()) }
+      invariant every pair in failure.suspects {
+        failure.suspects[done..].has(pair) or is_direct.has(pair.choices())
+      }
 
       edit direct = is_direct.get_or_insert(suspect.choices(), false)
       if failure.suspects.size == 1 { direct = true }

@@ -74,7 +74,7 @@ pub fn coverage(space: Space, trials: [Trial]) -> Coverage {
 }
 
 // A launch that failed, and those of its pairs that haven't been cleared. There may be none.
-pub data Failure { launch: Launch, suspects: Set<Pair> }
+pub data Failure { launch: Launch, suspects: List<Pair> }
 
 pub spec fn is_cleared(trials: [Trial], pair: Pair) -> Bool {
   any trial in trials { trial.launch.holds(pair) and trial.outcome.passed() }
@@ -85,7 +85,7 @@ pub spec fn has_failed(trials: [Trial], launch: Launch) -> Bool {
 }
 
 pub spec fn Failure.agrees_with(self, trials: [Trial]) -> Bool {
-  every pair: Pair {
+  @suspects.all_distinct(pair => pair) and every pair: Pair {
     @suspects.has(pair) == (@launch.holds(pair) and not is_cleared(trials, pair))
   }
 }
@@ -111,12 +111,17 @@ pub fn failures(trials: [Trial]) -> List<Failure> {
 
   passes = trials.filter(trial => trial.passed())
   prove every pair: Pair { is_cleared(passes, pair) == is_cleared(trials, pair) }
-  trials.filter(trial => not trial.passed()).map(trial => Failure.of(trial.launch, passes))
+  trials.filter_map(trial => if trial.passed() {
+    none
+  } else {
+    some(Failure.of(trial.launch, passes))
+  })
 }
 
 fn Failure.of(launch: Launch, passes: [Trial]) -> Failure {
   claim result.launch == launch and result.agrees_with(passes)
 
-  suspects = launch.pairs().filter(pair => status(passes, pair) != :cleared)
-  Failure { launch, suspects: Set.of(suspects) }
+  var suspects = launch.pairs()
+  suspects.retain(pair => status(passes, pair) != :cleared)
+  Failure { launch, suspects }
 }

@@ -32,18 +32,31 @@ const max_risk = 0.5
 const risk_without_strikes = 0.1
 
 // The case against one suspect. A strike is a failure that can't be explained without it, and
-// `fewest_suspects` is the number of suspects in the most telling of those.
-type Case { strikes: Size = 0, strikes_alone: Size = 0, fewest_suspects: Int? = none }
+// `fewest_suspects` is the number of suspects in the most telling of those. `failed_in` has the
+// positions of all its failures.
+type Case {
+  failed_in: List<Size> = [],
+  strikes: Size = 0,
+  strikes_alone: Size = 0,
+  fewest_suspects: Int? = none,
+}
 
-type Inquiry { space: read Space, failures: List<Failure>, cases: Map<Pair, Case> }
+type Inquiry {
+  space: read Space,
+  failures: List<Failure>,
+  cases: Map<Pair, Case>,
+  has_any_passed: Bool,
+}
   // There's a case for each suspect of each failure, and it has all of that suspect's strikes.
   claim every failure in @failures { not failure.suspects.is_empty() }
+  claim every failure in @failures { failure.suspects.all_distinct(pair => pair) }
   claim every failure in @failures {
     every pair: Pair {
       failure.suspects.has(pair) == (failure.launch.holds(pair) and @cases.has(pair))
     }
   }
   claim every pair: Pair { case_of(@cases, pair).records(@failures, @failures, pair) }
+  claim every pair: Pair { case_of(@cases, pair).lists(@failures, @failures.size, pair) }
 
 // If the pair can be launched as the only suspect, it has failed twice that way.
 pub spec fn has_had_its_chance(space: Space, trials: [Trial], pair: Pair) -> Bool {
@@ -69,12 +82,16 @@ pub fn next_launch(space: Space, trials: [Trial]) -> Launch? {
     }
 
     launch = inquiry.isolate(suspect, edit rng) else continue
-    if failures_within(inquiry.failures, inquiry.suspects_in(launch)).is_empty() {
+    if inquiry.repeated_by(launch).is_empty() {
       return inquiry.add_passengers(launch, suspect, suspects)
     }
 
-    // This one is expected to fail again, so it waits for those that may clear something.
-    if confirmation is none { confirmation = launch }
+    // This one is expected to fail again, so it waits for those that may clear something. The
+    // suspects share `rng`, so skipping any but all the rest would change their launches.
+    if confirmation is none {
+      if suspects[at + 1..].all(other => inquiry.is_spent(other)) { return launch }
+      confirmation = launch
+    }
   }
 
   prove every pair: Pair {
@@ -116,7 +133,11 @@ fn Inquiry.new(space: Space, trials: [Trial]) -> Inquiry {
     }
   }
 
-  failures = evidence.failures(trials).filter(failure => not failure.suspects.is_empty())
+  var failures = evidence.failures(trials)
+  spec all_failures = failures
+  failures.retain(failure => not failure.suspects.is_empty())
+  prove failures == all_failures.filter(failure => not failure.suspects.is_empty())
+  smaller = smaller_failures(failures)
   var cases = Map<Pair, Case>()
   for at in 0..failures.size {
     invariant every pair: Pair {
@@ -124,8 +145,10 @@ fn Inquiry.new(space: Space, trials: [Trial]) -> Inquiry {
     }
 
     invariant every pair: Pair { case_of(cases, pair).records(failures, failures[..at], pair) }
+    invariant every pair: Pair { case_of(cases, pair).lists(failures, at, pair) }
 
-    count_strikes(edit cases, failures, at)
+    proof smaller_are_enough(trials, failures, smaller, failures[at])
+    count_strikes(edit cases, failures, smaller, at)
   }
 
   prove every pair: Pair {
@@ -135,13 +158,32 @@ fn Inquiry.new(space: Space, trials: [Trial]) -> Inquiry {
     lone_strikes_are_real(trials, failures, pair)
   }
 
-  Inquiry { space, failures, cases }
+  Inquiry { space, failures, cases, has_any_passed: trials.any(trial => trial.passed()) }
+}
+
+// Leaves out those with the most suspects, which can't explain another failure with any fewer. If
+// nothing has passed, that's all of them.
+fn smaller_failures(failures: [Failure]) -> List<Failure> {
+  claim every each in result { failures.has(each) }
+  claim every each in failures {
+    result.has(each) or every other in failures { each.suspects.size >= other.suspects.size }
+  }
+
+  most = failures.map(failure => failure.suspects.size).max() else return []
+  failures.filter(failure => failure.suspects.size < most)
 }
 
 // Adds one of the failures to the case against each of its suspects.
-fn count_strikes(edit cases: Map<Pair, Case>, failures: [Failure], at: Size) {
+fn count_strikes(edit cases: Map<Pair, Case>, failures: [Failure], smaller: [Failure], at: Size) {
   require at < failures.size
   proved require every pair: Pair { case_of(cases, pair).records(failures, failures[..at], pair) }
+  proved require every pair: Pair { case_of(cases, pair).lists(failures, at, pair) }
+  proved require failures[at].suspects.all_distinct(pair => pair)
+  proved require every pair: Pair {
+    is_strike(smaller, failures[at], pair) == is_strike(failures, failures[at], pair)
+  }
+
+  claim every pair: Pair { case_of(cases, pair).lists(failures, at + 1, pair) }
   claim every pair: Pair {
     case_of(cases, pair).records(failures, failures[..at + 1], pair)
   }
@@ -151,23 +193,29 @@ fn count_strikes(edit cases: Map<Pair, Case>, failures: [Failure], at: Size) {
   }
 
   suspects = failures[at].suspects
-  explanations = failures_within(failures, suspects)
+  explanations = smaller.filter(other => repeats(failures[at].launch, other))
   size = suspects.size
-  for suspect in suspects {
+  for done, suspect in suspects {
     invariant every pair: Pair {
-      cases.has(pair) == ((old cases).has(pair) or (suspects.has(pair) and not _rest.has(pair)))
+      cases.has(pair)
+        == ((old cases).has(pair) or (suspects.has(pair) and not suspects[done..].has(pair)))
     }
 
     invariant every pair: Pair {
-      if _rest.has(pair) { case_of(cases, pair) == case_of(old cases, pair) }
+      if suspects[done..].has(pair) { case_of(cases, pair) == case_of(old cases, pair) }
     }
 
     invariant every pair: Pair {
-      _rest.has(pair) or case_of(cases, pair).records(failures, failures[..at + 1], pair)
+      suspects[done..].has(pair) or case_of(cases, pair).records(failures, failures[..at + 1], pair)
+    }
+
+    invariant every pair: Pair {
+      suspects[done..].has(pair) or case_of(cases, pair).lists(failures, at + 1, pair)
     }
 
     edit case = cases.get_or_insert(suspect, Case {})
-    if explanations.all(other => other.suspects.has(suspect)) {
+    case.failed_in.push(at)
+    if explanations.all(other => other.launch.holds(suspect)) {
       case.strikes += 1
       if size == 1 { case.strikes_alone += 1 }
       case.fewest_suspects = min(case.fewest_suspects else size, size)
@@ -175,17 +223,59 @@ fn count_strikes(edit cases: Map<Pair, Case>, failures: [Failure], at: Size) {
   }
 }
 
-// The failures that a launch with these suspects would be expected to repeat.
-fn failures_within(failures: [Failure], suspects: Set<Pair>) -> List<Failure> {
-  failures.filter(failure => suspects.has_all(failure.suspects))
+// Whether the launch has all of the failure's suspects, and so is expected to fail too.
+fn repeats(launch: Launch, failure: Failure) -> Bool {
+  failure.suspects.all(pair => launch.holds(pair))
 }
 
-fn Inquiry.suspects_in(self, launch: Launch) -> Set<Pair> {
+// The positions of the failures that the launch repeats. Each is found by its first suspect.
+fn Inquiry.repeated_by(self, launch: Launch) -> List<Size> {
+  claim every at, failure in @failures {
+    if repeats(launch, failure) { result.has(at) }
+  }
+
+  suspects = @suspects_in(launch)
+  var found = List<Size>()
+  for done, suspect in suspects {
+    invariant every at, failure in @failures {
+      if repeats(launch, failure) and suspects[..done].has(failure.suspects[0]) { found.has(at) }
+    }
+
+    prove @cases[suspect].lists(@failures, @failures.size, suspect)
+    found.append(
+      @cases[suspect].failed_in.filter(
+        at => @failures[at].suspects[0] == suspect and repeats(launch, @failures[at])
+      )
+    )
+  }
+
+  found
+}
+
+fn Inquiry.launches_with(self, suspect: Pair) -> List<Launch> {
+  @cases[suspect].failed_in.map(at => @failures[at].launch)
+}
+
+// If nothing has passed, all of any launch's pairs are suspects, so there's no better company to
+// find.
+fn Inquiry.is_hopeless(self, suspect: Pair) -> Bool {
+  not @has_any_passed and not @cases[suspect].deserves(@failures[0].launch.pair_count())
+}
+
+// Whether the suspect can only be tried in launches that have failed before.
+fn Inquiry.is_spent(self, suspect: Pair) -> Bool {
+  @is_hopeless(suspect)
+    or Set.of(@launches_with(suspect)).size == @space.most_launches_with(suspect)
+}
+
+fn Inquiry.suspects_in(self, launch: Launch) -> List<Pair> {
   claim every pair: Pair {
     result.has(pair) == (launch.holds(pair) and @cases.has(pair))
   }
 
-  Set.of(launch.pairs().filter(pair => @cases.has(pair)))
+  claim result.all_distinct(pair => pair)
+
+  launch.pairs().filter(pair => @cases.has(pair))
 }
 
 // A launch that's bound to fail anyway would say nothing about the suspect.
@@ -195,7 +285,7 @@ fn Inquiry.is_worth_trying(self, suspect: Pair, launch: Launch) -> Bool {
   suspects = @suspects_in(launch)
   proof repeats_are_strikes(self, suspect, launch, suspects)
   @cases[suspect].deserves(suspects.size)
-    and failures_within(@failures, suspects).all(failure => failure.suspects.has(suspect))
+    and @repeated_by(launch).all(at => @failures[at].launch.holds(suspect))
 }
 
 // Returns a launch with the suspect and as few others as can be found, if that's worth trying.
@@ -205,7 +295,7 @@ fn Inquiry.isolate(self, suspect: Pair, edit rng: Rng) -> Launch? {
   claim if result is some(launch) { launch.holds(suspect) and @times_failed(launch) < 3 }
   claim if result is none { @is_settled(suspect) }
 
-  earlier = @failures.map(failure => failure.launch).filter(launch => launch.holds(suspect))
+  earlier = @launches_with(suspect)
   alone = search.find_launch(@space, suspect, edit rng, pair => @rate_alone(pair, suspect, earlier))
 
   if alone is some(launch) {
@@ -213,10 +303,11 @@ fn Inquiry.isolate(self, suspect: Pair, edit rng: Rng) -> Launch? {
     return if @cases[suspect].deserves(1) { launch } else { @drop_common_value(suspect, edit rng) }
   }
 
+  if @is_hopeless(suspect) { return none }
   var drafts = List<Launch>()
   for _ in 0..drafts_per_suspect {
     draft = search.find_launch(@space, suspect, edit rng, pair => @rate(pair, suspect, earlier))
-    drafts.push(try draft)
+    drafts.push_unique(try draft)
   }
 
   drafts.retain(draft => @is_worth_trying(suspect, draft))
@@ -230,9 +321,9 @@ fn Inquiry.drop_common_value(self, suspect: Pair, edit rng: Rng) -> Launch? {
   claim if result is some(launch) { @space.allows(launch) and @is_alone_in(suspect, launch) }
   claim if result is some(launch) { @times_failed(launch) == 0 }
 
-  earlier = @failures
-    .filter(failure => failure.suspects.size == 1 and failure.suspects.has(suspect))
-    .map(failure => failure.launch)
+  earlier = @cases[suspect].failed_in
+    .filter(at => @failures[at].suspects.size == 1)
+    .map(at => @failures[at].launch)
   for common in earlier[0].choices() {
     if suspect.has(common) or not earlier.all(launch => launch.has(common)) { continue }
     found = search.find_launch(@space, suspect, edit rng, pair => {
@@ -271,6 +362,7 @@ fn Inquiry.add_passengers(self, take launch: Launch, suspect: Pair, others: [Pai
 
   var count = @suspects_in(launch).size
   for other in others.first_items(passengers_tried) {
+    if count == launch.pair_count() { break }
     fuller = launch.with_choice(other.first).with_choice(other.second)
     if not fuller.holds(suspect) or not @space.allows(fuller) { continue }
     aboard = @suspects_in(fuller)

@@ -49,28 +49,32 @@ pub fn Launch.with_choice(take self, choice: Choice) -> Launch {
   self
 }
 
+fn Launch.choice(self, option: Size) -> Choice { Choice { option, value: @values[option] } }
+
 pub fn Launch.choices(self) -> List<Choice> {
   claim result.size == @values.size
   claim every option, choice in result {
     choice.option == option and choice.value == @values[option]
   }
 
-  List.filled_by(@values.size, option => Choice { option, value: @values[option] })
+  List.filled_by(@values.size, option => @choice(option))
 }
+
+pub fn Launch.pair_count(self) -> Int { @values.size * (@values.size - 1) / 2 }
 
 pub fn Launch.pairs(self) -> List<Pair> {
   claim every pair: Pair { result.has(pair) == @holds(pair) }
+  claim result.all_distinct(pair => pair)
 
-  choices = @choices()
   var pairs = List<Pair>()
-  for at, first in choices {
-    for done, second in choices[at + 1..] {
+  pairs.reserve(@pair_count())
+  for one in 0..@values.size {
+    for other in one + 1..@values.size {
       invariant every pair: Pair {
-        pairs.has(pair)
-          == (@holds(pair) and (pair.first.option, pair.second.option) <= (at, at + done))
+        pairs.has(pair) == (@holds(pair) and (pair.first.option, pair.second.option) < (one, other))
       }
 
-      pairs.push(Pair { first, second })
+      pairs.push(Pair { first: @choice(one), second: @choice(other) })
     }
   }
 
@@ -115,6 +119,20 @@ pub spec fn combination_count(options: [Option]) -> Int {
 
   last = options.last() else return 1
   combination_count(options[..options.size - 1]) * last.values.size
+}
+
+// No more allowed launches than this hold the pair. It's none if they're too many to count.
+pub fn Space.most_launches_with(self, pair: Pair) -> Int? {
+  var count = 1
+  for option in 0..@options.size {
+    if option == pair.first.option or option == pair.second.option { continue }
+    count = try count.checked_mul(@choices_of(option).count(choice => {
+      not @forbidden.has(Pair.of(pair.first, choice))
+        and not @forbidden.has(Pair.of(pair.second, choice))
+    }))
+  }
+
+  count
 }
 
 pub spec fn Space.can_launch(self, pair: Pair) -> Bool {

@@ -3,7 +3,7 @@ part of follow_up
 
 spec fn is_strike(failures: [Failure], failure: Failure, suspect: Pair) -> Bool {
   failure.suspects.has(suspect) and every other in failures {
-    if failure.suspects.has_all(other.suspects) { other.suspects.has(suspect) }
+    if repeats(failure.launch, other) { other.launch.holds(suspect) }
   }
 }
 
@@ -21,6 +21,13 @@ spec fn Case.records(self, failures: [Failure], counted: [Failure], suspect: Pai
     }
 }
 
+// Whether the case lists just the suspect's failures, of the first `count`.
+spec fn Case.lists(self, failures: [Failure], count: Int, suspect: Pair) -> Bool {
+  every at: Size {
+    @failed_in.has(at) == (at < min(count, failures.size) and failures[at].suspects.has(suspect))
+  }
+}
+
 spec fn Inquiry.times_failed(self, launch: Launch) -> Int {
   @failures.count(failure => failure.launch == launch)
 }
@@ -36,12 +43,45 @@ spec fn Inquiry.is_settled(self, suspect: Pair) -> Bool {
     or not any launch: Launch { @space.allows(launch) and @is_alone_in(suspect, launch) }
 }
 
-proof fn same_size(one: Set<Pair>, other: Set<Pair>) {
-  require every pair: Pair { one.has(pair) == other.has(pair) }
-  claim one.size == other.size
+proof fn smaller_are_enough(
+  trials: [Trial],
+  failures: [Failure],
+  smaller: [Failure],
+  failure: Failure,
+) {
+  require failure.agrees_with(trials), every each in failures { each.agrees_with(trials) }
+  require every each in smaller { failures.has(each) }
+  require every each in failures {
+    smaller.has(each) or each.suspects.size >= failure.suspects.size
+  }
+
+  claim every pair: Pair {
+    is_strike(smaller, failure, pair) == is_strike(failures, failure, pair)
+  }
+
+  prove every other in failures {
+    if repeats(failure.launch, other) and not smaller.has(other) { repeats(other.launch, failure) }
+  } by {
+    pigeonhole(other.suspects, pair => pair, failure.suspects)
+  }
 }
 
-proof fn repeats_are_strikes(inquiry: Inquiry, suspect: Pair, launch: Launch, suspects: Set<Pair>) {
+proof fn same_size(one: [Pair], other: [Pair]) {
+  require every pair: Pair { one.has(pair) == other.has(pair) }
+  require one.all_distinct(pair => pair), other.all_distinct(pair => pair)
+  claim one.size == other.size
+
+  pigeonhole(one, pair => pair, other)
+  pigeonhole(other, pair => pair, one)
+}
+
+proof fn repeats_are_strikes(
+  inquiry: Inquiry,
+  suspect: Pair,
+  launch: Launch,
+  suspects: List<Pair>,
+) {
+  require suspects.all_distinct(pair => pair)
   require every pair: Pair {
     suspects.has(pair) == (launch.holds(pair) and inquiry.cases.has(pair))
   }
@@ -64,8 +104,9 @@ proof fn repeats_are_strikes(inquiry: Inquiry, suspect: Pair, launch: Launch, su
   }
 }
 
-proof fn has_one(pairs: Set<Pair>, only: Pair) {
+proof fn has_one(pairs: List<Pair>, only: Pair) {
   require every pair: Pair { pairs.has(pair) == (pair == only) }
+  require pairs.all_distinct(pair => pair)
   claim pairs.size == 1
 }
 
