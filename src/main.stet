@@ -155,17 +155,23 @@ fn run(options: Options) -> u8 {
   var (folder, record) = open_run(options, test_plan, plan_folder, covering)
   series = recheck.series(record.header.rechecks, covering)
   launcher = Launcher { plan: test_plan, plan_folder }
-  var (done, signal) = sockets.until_signal(
+  (ran, signal) = sockets.until_signal(
     stop_signals,
     time_to_stop,
     () => session.run(launcher, series, edit folder, record.trials, options.max_launches),
   )
 
+  prove every trial in record.trials { was_resumed_with(trial) }
+  prove every trial in ran.trials[record.trials.size..] { session.has_happened(trial) }
+  prove every trial in ran.trials { is_own(trial) }
+
   // Shells expect a program to end by the signal that it received. This waits for main to return.
   if signal is some(received) { Signals.exit_with_signal(received) }
 
   // This outranks any other end, and may have been its cause.
-  folder.check_place() catch _ { done.end = :moved }
+  var end = ran.end
+  folder.check_place() catch _ { end = :moved }
+  done = session.Session { trials: ran.trials, end }
 
   text = report.full(test_plan.space, series, record.header.rechecks, done)
   if done.end is :moved {
