@@ -63,6 +63,9 @@ None.
 - If the plan is a link, its folder is that of the file that the link leads to. A named pipe's is
   the one that it's in. A plan in an open file that has no name, as some shells make for a
   here-document, gets the current folder.
+- A link in a path on the command line is followed, unless it leads out of `launches`, the `--out`
+  folder or the resumed run, and that needs more access than the runner has. It's then refused as a
+  link, with 2, and its real path works.
 - A value with a control character is printed as a plan could spell it, such as `$'\x0a'`.
 - A launch is stopped with SIGTERM, and SIGKILL two seconds later. How it then ends doesn't count,
   unless it's by a fault such as SIGSEGV or SIGABRT, which is a crash. So is the exit code by which

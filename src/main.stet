@@ -9,6 +9,7 @@ import ./cover { Cover }
 import ./evidence { Trial }
 import ./launcher { Launcher, stop_signals, time_to_stop }
 import ./leader
+import ./links
 import ./pauses { despite_pauses }
 import ./plan { BadPlan, Plan }
 import ./recheck { Recheck }
@@ -254,7 +255,8 @@ fn main() -> u8 {
       BadPlan(bad) =>
         "{options.plan.path()}{bad.line_number.map(n => ":{n}") else ""}: {bad.message}"
       Refusal(refused) => refused.message
-      io.Error(failure) => failure.unquoted()
+      io.Error(failure) =>
+        links.explain(failure, [options.plan, options.resume, options.recheck, options.out])
     }
 
     io.report(2, "pairlaunch: {system.unquoted_line(message)}")

@@ -43,3 +43,10 @@ for place in ../far near launches/inside; do
   done
 done
 [ $misleading = 0 ] || fail "$misleading refusals were misleading"
+
+# Not even root may read this file, so here the link isn't the reason.
+if [ -e /proc/sys/vm/drop_caches ] && ! cat /proc/sys/vm/drop_caches > out 2> err; then
+  ln -s /proc/sys/vm/drop_caches unreadable
+  expect_exit 2 "$PROGRAM" unreadable
+  expect_text err 'pairlaunch: unreadable: access is denied'
+fi
