@@ -54,6 +54,7 @@ fn mistake_in(line: Str) -> Text {
 test mistake_in {
   `launch x`           => "launch isn't one of run, env, ready, timeout, watch, option, forbid, fatal"
   `option c 'x`        => "a quote or a backslash is left open"
+  `option c $'\xff'`   => "a word on this line isn't UTF-8 text"
   "env X=\u{0}"        => "this line has a NUL byte"
   `option c`           => "expected: option NAME VALUE..."
   `option a 2`         => "there's already an option named a"
