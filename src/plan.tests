@@ -81,6 +81,33 @@ test mistake_in {
   `fatal $' \t'`       => "a fatal text can't be blank"
 }
 
+table Word   | spelling: Str   | mistake: Str = "" {
+  escaped    | `$'\xc3\xa9\303\251\u00e9\n\'\\x'`
+  plain      | `'\xff\0\'"\xff"\xff\c`
+  stray_byte | `$'a\xff'`      | "isn't UTF-8 text"
+  octal_byte | `$'\303'`       | "isn't UTF-8 text"
+  surrogate  | `$'\ud800'`     | "isn't UTF-8 text"
+  too_high   | `$'\U00110000'` | "isn't UTF-8 text"
+  nul        | `$'\0'`         | "an escape"
+  hex_nul    | `$'\x00ff'`     | "an escape"
+  no_number  | `$'\xg'`        | "an escape"
+  control    | `$'\cA'`        | "an escape"
+}
+
+test "a line that can't be split is refused for a mistake that it has" {
+  words = [each(Word.all), each(Word.all)]
+  open = each("", "'x", `"x`, "$'x", `\`)
+  message = mistake_in("fatal {words.map(word => word.spelling).join("")}{open}")
+  mistakes = words.map(word => word.mistake).filter(mistake => not mistake.is_empty())
+  if not open.is_empty() {
+    expect message.contains("left open")
+  } else if mistakes.is_empty() {
+    expect message == "nothing"
+  } else {
+    expect mistakes.any(mistake => message.contains(mistake))
+  }
+}
+
 test "a plan needs a command, a ready message and two options" {
   for (old_text, new_text, message) in [
     ("run", "#", "it needs a line: run PROGRAM ARGUMENT..."),
