@@ -67,8 +67,8 @@ fn split_lines(text: Str) -> List<Line> {
   for index, line in text.trim_prefix("\u{feff}").lines() {
     number = index + 1
     if line.has(0) { fail mistake_at(number, "this line has a NUL byte") }
-    words = shlex.split(line, skip_comments: true)
-      else fail mistake_at(number, "a quote or a backslash is left open")
+    words =
+      shlex.split(line, skip_comments: true) else fail mistake_at(number, why_unsplittable(line))
     first = words.first() else continue
     keyword = Keyword.from_name(first) else {
       known = Keyword.all.map(each => each.name).join(", ")
@@ -79,6 +79,36 @@ fn split_lines(text: Str) -> List<Line> {
   }
 
   lines
+}
+
+// shlex doesn't say why it refuses a line, so this sees which escapes it has to be rid of.
+fn why_unsplittable(line: Str) -> Str {
+  if splits_without(line, escape => has_code_above_zero(escape)) {
+    return "a word on this line isn't UTF-8 text"
+  }
+
+  if splits_without(line, escape => escape.get(0) is some(c) and (c.is_letter() or c.is_digit())) {
+    return `an escape in $'...' can't be \c, stand for NUL or lack its number`
+  }
+
+  "a quote or a backslash is left open"
+}
+
+// Tries the line with \n in place of some escapes. `is_replaced` gets what follows each backslash.
+fn splits_without(line: Str, is_replaced: fn(Str) -> Bool) -> Bool {
+  pieces = line.split('\\').map(piece => if is_replaced(piece) { "n{piece}" } else { "{piece}" })
+  shlex.split(pieces.join(`\`), skip_comments: true) is not none
+}
+
+fn has_code_above_zero(escape: [u8]) -> Bool {
+  (digits, radix) = match escape.first() {
+    some('x') => (escape[1..].first_items(2), 16)
+    some('u') => (escape[1..].first_items(4), 16)
+    some('U') => (escape[1..].first_items(8), 16)
+    else => (escape.first_items(3), 8)
+  }
+
+  digits.first_where(digit => digit != '0') is some(first) and first.to_digit(radix) is not none
 }
 
 fn lines_of(lines: [Line], keyword: Keyword) -> List<Line> {
