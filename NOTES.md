@@ -37,8 +37,8 @@ None.
 - An allowed pair that no launch can hold is listed as untested, with that reason. The plan isn't
   refused, and the run doesn't fail for it. A plan that allows no launch exits with 2.
 - Only the process that was started is judged, so a helper's crash doesn't fail a launch.
-- The helpers' second isn't cut short by the time limit or the watch. They get no SIGHUP when the
-  started process ends, and those that are left after the second get SIGKILL.
+- The helpers' second isn't cut short by the time limit or the watch. Those that are left after it
+  get SIGKILL.
 - The started process runs as it would from a shell: it leads its terminal's foreground process
   group, and its parent, a copy of the runner, leads the session. If that copy is killed, so is the
   launch, by SIGKILL.

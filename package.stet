@@ -5,6 +5,7 @@ limits src/main.stet
   // /proc says whether a launch is still running. The current folder's path is for a piped plan.
   may read $1, $--recheck, /proc, .
   may edit $--out, $--resume, launches
-  // The plan names the program and its arguments, as a makefile would. A copy of this one starts it.
+  // The plan names the program and its arguments, as a makefile would.
+  // A copy of this program, the launch's leader, starts it.
   may run anything
   only src/launcher, src/leader may use exec.any_program, system.any_setting

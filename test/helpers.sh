@@ -27,7 +27,7 @@ one_launch() {
   printf '%s\n' 'run ./game {here} {a} {b}' 'ready up' 'option a 1' 'option b 1' "$@" > plan
 }
 
-# Runs a bash game with the body $1, which should get the verdict $2. Other arguments are plan lines.
+# Runs a bash game with the body $1, which should get the verdict $2. The rest are plan lines.
 expect_verdict() {
   body=$1 verdict=$2
   shift 2

@@ -5,7 +5,7 @@ set -eu
 
 snapshot() { find launches/ -printf '%p %i %s %T@\n' | sort; }
 
-# The command $1 takes the folder away during the first launch, and a second run then takes its name.
+# The command $1 takes the folder away during the first launch, and a second run takes its name.
 # The first runner is sent the signal $2, and should exit with $3.
 loses_folder() {
   one_launch 'echo up; until [ -e "$1/go" ]; do sleep 0.05; done' \

@@ -73,7 +73,7 @@ for ending in 'exit 0' 'sleep 100'; do
   ! is_running "$(cat helper)" || fail 'the helper is still running'
 done
 
-echo 'A script that starts the game with & and exits ends the launch, with no watch.'
+echo 'A script that starts the game with & and exits ends the launch a second later, with no watch.'
 one_launch '{ sleep 20; touch "$1/watched"; exit 3; } & echo up' 'watch 1m'
 expect_exit 0 "$PROGRAM" plan
 [ ! -e watched ] || fail 'the game was watched'
