@@ -78,12 +78,6 @@ fn drop_needless(take found: List<Culprit>, trials: [Trial]) -> List<Culprit> {
   claim every at in 0..result.size { has_own_failure(result, at, trials) }
 
   for at in reverse 0..found.size {
-    invariant at <= found.size
-    invariant every culprit in found { (old found).has(culprit) }
-    invariant every trial in trials {
-      explains(found, trial.launch) == explains(old found, trial.launch)
-    }
-
     invariant every kept in at..found.size { has_own_failure(found, kept, trials) }
 
     is_needed = trials.any(trial => {

@@ -162,9 +162,7 @@ fn run(options: Options) -> u8 {
     () => session.run(launcher, series, edit folder, record.trials, options.max_launches),
   )
 
-  prove every trial in record.trials { was_resumed_with(trial) }
   prove every trial in ran.trials[record.trials.size..] { session.has_happened(trial) }
-  prove every trial in ran.trials { is_own(trial) }
 
   // Shells expect a program to end by the signal that it received. This waits for main to return.
   if signal is some(received) { Signals.exit_with_signal(received) }

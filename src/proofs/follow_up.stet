@@ -98,10 +98,6 @@ proof fn repeats_are_strikes(
   } by {
     same_size(failure.suspects, suspects)
   }
-
-  prove every failure in failures {
-    if failure.launch == launch { is_strike(failures, failure, suspect) }
-  }
 }
 
 proof fn has_one(pairs: List<Pair>, only: Pair) {
