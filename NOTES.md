@@ -64,8 +64,10 @@ None.
   the one that it's in. A plan in an open file that has no name, as some shells make for a
   here-document, gets the current folder.
 - A link in a path on the command line is followed, unless it leads out of `launches`, the `--out`
-  folder or the resumed run, and that needs more access than the runner has. It's then refused as a
-  link, with 2, and its real path works.
+  folder or the resumed run, and that needs more access than the runner has. It's then refused with
+  2, and its real path works. The refusal says that it's a link, unless the link is the path's first
+  name. So with `--out .`, a plan `p` that links outside the folder is refused as "access is
+  denied", and only `./p` is refused as a link.
 - A value with a control character is printed as a plan could spell it, such as `$'\x0a'`.
 - A launch is stopped with SIGTERM, and SIGKILL two seconds later. How it then ends doesn't count,
   unless it's by a fault such as SIGSEGV or SIGABRT, which is a crash. So is the exit code by which

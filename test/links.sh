@@ -1,5 +1,5 @@
 #!/bin/sh
-# A link on the command line is followed, or else is refused as a link.
+# A link on the command line is followed, or else is refused, and usually as a link.
 set -eu
 . "$(dirname "$0")/helpers.sh"
 
@@ -43,6 +43,13 @@ for place in ../far near launches/inside; do
   done
 done
 [ $misleading = 0 ] || fail "$misleading refusals were misleading"
+
+# A link that's the path's first name isn't recognized as the reason.
+ln -s ../far/plan p
+expect_exit 2 "$PROGRAM" p --out .
+expect_text err 'pairlaunch: p: access is denied'
+expect_exit 2 "$PROGRAM" ./p --out .
+expect_text err "pairlaunch: ./p: it's a link that can't be followed from there"
 
 # Not even root may read this file, so here the link isn't the reason.
 if [ -e /proc/sys/vm/drop_caches ] && ! cat /proc/sys/vm/drop_caches > out 2> err; then
