@@ -88,10 +88,32 @@ test "a pair that no launch could hold is untested, and doesn't fail the run" {
   with_tool(() => {
     write_file("plan", "{game_plan}\nforbid subtitles=on save=cloud")
     result = run_command("plan")
-    expect result.exit_code == 0
-    expect result.stdout.contains(
-      "Untested:\n  language=ja save=cloud  ruled out by the forbidden pairs\n\n"
-    )
+    expected = """
+      Launches:
+        1  language=en  subtitles=on   save=local  passed
+        2  language=en  subtitles=off  save=local  passed
+        3  language=en  subtitles=off  save=cloud  passed
+        4  language=ja  subtitles=on   save=local  passed
+
+      Cleared:
+        language=en subtitles=on
+        language=en subtitles=off
+        language=ja subtitles=on
+        language=en save=local
+        language=en save=cloud
+        language=ja save=local
+        subtitles=on save=local
+        subtitles=off save=local
+        subtitles=off save=cloud
+
+      Untested:
+        language=ja save=cloud  ruled out by the forbidden pairs
+
+      4 launches: 4 passed, 0 failed.
+      10 allowed pairs: 9 cleared, 0 suspect, 1 untested.
+
+      """
+    expect (result.exit_code, result.stdout) == (0, expected)
   })
 }
 
@@ -104,6 +126,24 @@ test "a plan that allows no launch at all doesn't pass" {
     expect result.stdout.ends_with(
       "0 suspect, 6 untested.\nStopped early: the forbidden pairs rule out every launch\n"
     )
+  })
+}
+
+test "the report of a plan that allows no launch lists its pairs as ruled out" {
+  options = "option a x\noption b y\noption c z\nforbid a=x b=y"
+  with_plan("run game \{a} \{b} \{c}\nready up\n{options}", () => {
+    result = run_command("plan")
+    expected = """
+      Untested:
+        a=x c=z  ruled out by the forbidden pairs
+        b=y c=z  ruled out by the forbidden pairs
+
+      0 launches: 0 passed, 0 failed.
+      2 allowed pairs: 0 cleared, 0 suspect, 2 untested.
+      Stopped early: the forbidden pairs rule out every launch
+
+      """
+    expect (result.exit_code, result.stdout) == (2, expected)
   })
 }
 
@@ -218,6 +258,97 @@ test "a launch that fails only once is called unreliable, and still fails the ru
     expect result.stdout.contains(
       "Unreliable:\n  launch 1 failed, but launch 7 passed with the same values\n"
     )
+  })
+}
+
+test "an unreliable launch's pairs are all cleared, and nothing is blamed" {
+  with_plan("option gpu gl vk\noption aa off taa\nrun game \{gpu} \{aa}\nready up", () => {
+    Exec.register("game", Script { steps: [:stdout("up\n")] })
+    Exec.register_once("game", Script { code: 1 })
+    result = run_command("plan")
+    expected = """
+      Launches:
+        1  gpu=vk  aa=off  exited with 1 before it was ready
+        2  gpu=gl  aa=taa  passed
+        3  gpu=gl  aa=off  passed
+        4  gpu=vk  aa=taa  passed
+        5  gpu=vk  aa=off  passed
+
+      Cleared:
+        gpu=gl aa=off
+        gpu=gl aa=taa
+        gpu=vk aa=off
+        gpu=vk aa=taa
+
+      Unreliable:
+        launch 1 failed, but launch 5 passed with the same values
+
+      5 launches: 4 passed, 1 failed.
+      4 allowed pairs: 4 cleared, 0 suspect, 0 untested.
+
+      """
+    expect (result.exit_code, result.stdout) == (1, expected)
+  })
+}
+
+test "a crash that takes three values is blamed on them, though every pair is cleared" {
+  options = "option a 0 1\noption b 0 1\noption c 0 1\noption d 0 1"
+  with_plan("run game \{a}\{b}\{c} \{d}\nready up\n{options}", () => {
+    Exec.register("game", Script { steps: [:stdout("up\n")] })
+    Exec.register("game", Script { code: 5 }, ["000"])
+    result = run_command("plan")
+    expected = """
+      Launches:
+        1   a=0  b=0  c=0  d=0  exited with 5 before it was ready
+        2   a=0  b=1  c=1  d=1  passed
+        3   a=1  b=0  c=1  d=0  passed
+        4   a=1  b=1  c=0  d=1  passed
+        5   a=0  b=0  c=1  d=1  passed
+        6   a=1  b=1  c=1  d=0  passed
+        7   a=0  b=0  c=0  d=1  exited with 5 before it was ready
+        8   a=0  b=1  c=1  d=0  passed
+        9   a=1  b=1  c=0  d=0  passed
+        10  a=0  b=1  c=0  d=0  passed
+        11  a=1  b=0  c=0  d=1  passed
+        12  a=0  b=0  c=0  d=0  exited with 5 before it was ready
+        13  a=1  b=0  c=0  d=0  passed
+        14  a=0  b=0  c=1  d=0  passed
+
+      Cleared:
+        a=0 b=0
+        a=0 b=1
+        a=1 b=0
+        a=1 b=1
+        a=0 c=0
+        a=0 c=1
+        a=1 c=0
+        a=1 c=1
+        a=0 d=0
+        a=0 d=1
+        a=1 d=0
+        a=1 d=1
+        b=0 c=0
+        b=0 c=1
+        b=1 c=0
+        b=1 c=1
+        b=0 d=0
+        b=0 d=1
+        b=1 d=0
+        b=1 d=1
+        c=0 d=0
+        c=0 d=1
+        c=1 d=0
+        c=1 d=1
+
+      Most likely responsible:
+        a=0 b=0 c=0
+          failed 3 times, last in launch 12: exited with 5 before it was ready
+
+      14 launches: 11 passed, 3 failed.
+      24 allowed pairs: 24 cleared, 0 suspect, 0 untested.
+
+      """
+    expect (result.exit_code, result.stdout) == (1, expected)
   })
 }
 

@@ -27,6 +27,52 @@ ends_under_script() {
   judge "trap : TERM; sh -c 'trap \"\$0\" TERM; echo up; sleep 100 & wait' '$1'; exit" "$2"
 }
 
+# Each launch ends badly when it's stopped, but only one pair's ending is a fault.
+blames_only_the_fault() {
+  cat > plan <<'END'
+option gpu gl vk
+option aa off taa
+run sh {here}/game.sh {gpu} {aa} {here}
+ready up
+watch 300ms
+END
+  cat > game.sh <<'END'
+ulimit -c 0
+if [ "$1 $2" = "gl taa" ]; then trap 'kill -ABRT $$' TERM; else trap 'exit 3' TERM; fi
+sleep 5 &
+echo up
+wait
+END
+  cat > expected <<'END'
+Launches:
+  1  gpu=vk  aa=off  passed
+  2  gpu=gl  aa=taa  killed by SIGABRT after it was ready
+  3  gpu=gl  aa=off  passed
+  4  gpu=vk  aa=taa  passed
+  5  gpu=gl  aa=taa  killed by SIGABRT after it was ready
+
+Cleared:
+  gpu=gl aa=off
+  gpu=vk aa=off
+  gpu=vk aa=taa
+
+Suspect:
+  gpu=gl aa=taa
+
+Most likely responsible:
+  gpu=gl aa=taa
+    failed 2 times, last in launch 5: killed by SIGABRT after it was ready
+
+5 launches: 3 passed, 2 failed.
+4 allowed pairs: 3 cleared, 1 suspect, 0 untested.
+END
+  expect_exit 1 "$PROGRAM" plan
+  diff expected out
+}
+
+start blames_only_the_fault
+wait_for_cases
+
 for way in ends_at_once ends_slowly; do
   start $way 'exit 0' passed
   for code in 1 3 139 143; do

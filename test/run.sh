@@ -82,3 +82,50 @@ echo 'A program that is missing is no crash.'
 rm game
 expect_exit 2 "$PROGRAM" plan
 expect_text out "launch 1 couldn't start"
+
+echo 'Its report has no launch, and says why.'
+cat > plan <<'END'
+option a x
+option b y
+run ./missing {a} {b}
+ready up
+END
+cat > expected <<'END'
+Untested:
+  a=x b=y  not reached
+
+0 launches: 0 passed, 0 failed.
+1 allowed pair: 0 cleared, 0 suspect, 1 untested.
+Stopped early: launch 1 couldn't start: no such file or folder
+END
+expect_exit 2 "$PROGRAM" plan
+diff expected out
+
+echo 'The game gets a plain brace, a value with a space, its folder and a variable.'
+cat > plan <<'END'
+option save "in cloud"
+option language en ja
+run sh {here}/game.sh '{{"save":"{save}"}' {folder}
+env GAME_LANG={language}
+ready up
+END
+cat > game.sh <<'END'
+[ "$1" = '{"save":"in cloud"}' ] && [ "$2" = "$HOME" ] && [ "$2" -ef . ] && [ -z "$(ls -A)" ] || exit 1
+case $GAME_LANG in en | ja) echo up ;; esac
+END
+cat > expected <<'END'
+Launches:
+  1  save='in cloud'  language=ja  passed
+
+Cleared:
+  save='in cloud' language=ja
+
+Untested:
+  save='in cloud' language=en  not reached
+
+1 launch: 1 passed, 0 failed.
+2 allowed pairs: 1 cleared, 0 suspect, 1 untested.
+Stopped early, at the limit on launches.
+END
+expect_exit 3 "$PROGRAM" plan --max-launches 1
+diff expected out
