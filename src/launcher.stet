@@ -3,12 +3,13 @@ import children { Children }
 import exec { Exec }
 import io
 import json
-import shlex
 import sockets
 import system
 import tasks
 import unix { SignalKind }
-import ./leader { Job, grace, news_in }
+import ./command_script
+import ./job { Job }
+import ./leader { grace, news_in }
 import ./outcome { Ending, Lookout, Outcome, TextSearch }
 import ./output_log { OutputLog }
 import ./pauses { despite_pauses, unless_paused }
@@ -85,9 +86,8 @@ fn Launcher.attempt(self, launch: Launch, folder: RunFolder, number: Int) -> Out
   folder.files.make_folders("{number}/home", durable: false)
 
   folders = Folders { plan: @plan_folder, launch: "{folder.real_path}/{number}/home" }
-  words = @command(launch, folders)
-  variables = @variables(launch, folders)
-  script = as_script(folders.launch, variables, words)
+  job = Job.new(@plan, launch, folders)
+  script = command_script.text(job, folders.launch)
   despite_pauses(
     () => folder.files.save("{number}/command.sh", system.raw_name_bytes(script), durable: false)
   )
@@ -102,66 +102,12 @@ fn Launcher.attempt(self, launch: Launch, folder: RunFolder, number: Int) -> Out
     folder.check_place()
     home: Path = "{folder.path}/{number}/home"
     var running = Children<()>.new(0)
-    game = start_game(Job { words, variables }, home, edit running)
+    game = start_game(job, home, edit running)
     @watch(edit running, game, edit log) catch e {
       running.stop_all()
       fail e
     }
   })
-}
-
-fn Launcher.command(self, launch: Launch, folders: Folders) -> List<Text> {
-  var words = @plan.command.map(word => word.fill(@plan.space, launch, folders))
-
-  // The program starts in its fresh folder, where a relative path would find nothing.
-  if words[0].has('/') and not words[0].starts_with("/") {
-    words[0] = "{folders.plan}/{words[0].trim_prefix("./")}"
-  }
-
-  words
-}
-
-fn Launcher.variables(self, launch: Launch, folders: Folders) -> Map<Text, Text> {
-  // Games keep settings and saves under these, which would carry over to the next launch.
-  home = folders.launch
-  var variables = Map<Text, Text>.of_pairs([
-    ("HOME", home),
-    ("XDG_CACHE_HOME", "{home}/.cache"),
-    ("XDG_CONFIG_HOME", "{home}/.config"),
-    ("XDG_DATA_HOME", "{home}/.local/share"),
-    ("XDG_STATE_HOME", "{home}/.local/state"),
-    ("TERM", "dumb"),  // Color codes could break up the ready message.
-  ])
-
-  // Without this, X11 looks for the key to the display in the new HOME, and no window opens.
-  if Env.get("XAUTHORITY") is none and Env.get("HOME") is some(real_home) {
-    variables["XAUTHORITY"] = "{real_home}/.Xauthority"
-  }
-
-  for variable in @plan.variables {
-    variables[variable.name] = variable.value.fill(@plan.space, launch, folders)
-  }
-
-  variables
-}
-
-// A script with which someone can repeat the launch by hand, in a fresh folder beside `home`. It
-// has env set the variables, since a shell can't export some names, and gives others its own
-// meaning.
-fn as_script(home: Str, variables: Map<Text, Text>, words: [Text]) -> Text {
-  var script = "HOME=$(mktemp -d {shlex.quote(home)}-XXXXXX) && cd || exit\nexec env -- \\\n"
-  for name, value in variables { script.add("  {name}={script_word(value, home)} \\\n") }
-
-  // env would take such a program for a variable, so nice runs it, and changes nothing.
-  prefix = if words[0].has('=') { `"$(command -v nice)" -n 0 -- ` } else { "" }
-  script + "  {prefix}{words.map(word => script_word(word, home)).join(" ")}\n"
-}
-
-// Quotes a word, with the script's own folder in place of the launch's.
-fn script_word(word: Str, home: Str) -> Text {
-  if word.is_empty() { return "''" }
-  parts = word.split_text(home).map(part => if part.is_empty() { "" } else { shlex.quote(part) })
-  parts.join(`"$HOME"`)
 }
 
 fn leader_options(home: Path) -> exec.Start {

@@ -10,6 +10,7 @@ import sockets
 import system
 import tasks
 import unix { SignalKind }
+import ./job { Job }
 import ./outcome { Ending }
 
 // The only argument of a copy that's to be a leader.
@@ -18,13 +19,9 @@ pub const flag = "--lead-launch"
 // How long a launch has between SIGTERM and SIGKILL.
 pub const grace = 2s
 
-// This is sent to the leader's input, since other users can read a process's arguments.
-pub data Job { words: List<Text>, variables: Map<Text, Text> }
-
 // Each is a line on the leader's standard error.
 pub type News = started(pid: Int) | not_started(Text) | ended(Ending)
 
-pub Job is Json
 pub News is Json
 
 // The news in the whole lines that a leader has written.
@@ -34,7 +31,8 @@ pub fn news_in(written: [u8]) -> List<News> {
 
 fn tell(news: News) { _ = Stderr.write("{json.encode(news)}\n") }
 
-// This takes the place of main.
+// This takes the place of main. The job is its input, since other users can read a process's
+// arguments.
 pub fn lead() -> u8 {
   input = io.read_stdin() catch e { return io.report(2, "pairlaunch: {e}") }
   job = json.decode<Job>(input) catch e { return io.report(2, "pairlaunch: {e}") }
