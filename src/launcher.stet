@@ -14,6 +14,7 @@ import ./outcome { Ending, Lookout, Outcome, TextSearch }
 import ./output_log { OutputLog }
 import ./pauses { despite_pauses, unless_paused }
 import ./plan { Plan }
+import ./process { State }
 import ./run_folder { RunFolder, set_aside }
 import ./space { Launch }
 import ./template { Folders }
@@ -258,35 +259,9 @@ fn stop_and_finish_log(edit running: Children<()>, edit log: OutputLog) {
   log.flush()
 }
 
-type State = running | suspended | ended
-
 fn Game.state(self) -> State {
-  if @ending() is not none or has_ended(@pid) { return :ended }
-  if is_suspended(@pid) { :suspended } else { :running }
+  if @ending() is not none { :ended } else { process.state(@pid) }
 }
-
-// Any thread will do, since the first may have exited, and another be held up in a disk call. A
-// debugger's stop has a small t.
-fn is_suspended(pid: Int) -> Bool {
-  listing: Path = "/proc/{pid}/task"
-  threads = io.list_names(listing) catch _ { return false }
-  threads.any(thread => {
-    io.read("{listing}/{thread}/status").contains("\nState:\tT") catch _ { false }
-  })
-}
-
-// A process's end is only announced once its memory has been freed. That takes a
-// while for a game, and meanwhile each of its threads is listed with no memory, or not at all.
-fn has_ended(pid: Int) -> Bool {
-  listing: Path = "/proc/{pid}/task"
-  threads = io.list_names(listing) catch _ { return has_vanished(listing) }
-  threads.all(thread => {
-    sizes: Path = "{listing}/{thread}/statm"
-    io.read(sizes).starts_with("0 ") catch _ { has_vanished(sizes) }
-  })
-}
-
-fn has_vanished(entry: Path) -> Bool { io.exists("/proc/self") and not io.exists(entry) }
 
 // `at_deadline` is the game's state when its time ran out, if it did.
 fn judge(ending: Ending, at_deadline: State?) -> Ending {
