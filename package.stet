@@ -8,4 +8,4 @@ limits src/main.stet
   // The plan names the program and its arguments, as a makefile would.
   // A copy of this program, the launch's leader, starts it.
   may run anything
-  only src/launcher, src/leader may use exec.any_program, system.any_setting
+  only src/leader may use exec.any_program, system.any_setting

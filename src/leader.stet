@@ -3,6 +3,9 @@
 // had yet to print. So a copy of this program leads each launch's session, as a shell would. It
 // runs the game in the foreground, takes the terminal back, and tells the runner how the game
 // ended.
+//
+// Both ends of that are here: first the runner's, from `start`, and then the leader's, from `lead`.
+import children { Children }
 import exec { Exec }
 import io
 import json { Json }
@@ -11,13 +14,20 @@ import system
 import tasks
 import unix { SignalKind }
 import ./job { Job }
-import ./outcome { Ending }
+import ./outcome { Ending, NoOutcome }
+import ./process
 
 // The only argument of a copy that's to be a leader.
 pub const flag = "--lead-launch"
 
 // How long a launch has between SIGTERM and SIGKILL.
 pub const grace = 2s
+
+// How long a game's helpers have to finish, once it has ended by itself.
+const helper_time = 1s
+
+// How long a leader gets to start its game, or to see it gone. Only one that's stuck takes so long.
+const leader_time = 30s
 
 // Each is a line on the leader's standard error.
 pub type News = started(pid: Int) | not_started(Text) | ended(Ending)
@@ -29,7 +39,99 @@ pub fn news_in(written: [u8]) -> List<News> {
   written.utf8_lossy().lines().filter_map(line => json.try_decode<News>(line))
 }
 
-fn tell(news: News) { _ = Stderr.write("{json.encode(news)}\n") }
+// A game as the runner knows it, through its leader. `news` is all that the leader has written.
+pub type Game { leader: Children<()>, pid: Int, news: List<u8> }
+
+// Starts a leader in `home`, and returns once that has started the game.
+pub fn start(job: Job, home: Path) -> Game {
+  started = exec.start(exec.any_program("/proc/self/exe", [flag]), leader_options(home))
+  if started is :failed(reason) { fail NoOutcome.cannot_start("{reason}") }
+  :started(child) = started else fail NoOutcome.cannot_start("its leader can't be run")
+  input = Exec.stream(child, :input) else panic("the input is a pipe")
+  error = Exec.stream(child, :error) else panic("the error stream is a pipe")
+  var news = List<u8>()
+  tasks.limit_waits(leader_time, () => {
+    _ = Net.write(input, json.encode(job))
+    Net.close(input)
+    while news_in(news).is_empty() and Net.read(error, edit news, 4096) is :ok(_) {}
+  })
+
+  pid = match news_in(news).first() {
+    some(:started(its_pid)) => its_pid
+    some(:not_started(reason)) => fail NoOutcome.cannot_start(reason)
+    else => fail NoOutcome.cannot_start("its leader didn't answer")
+  }
+
+  var leader = Children<()>.new(0)
+  _ = leader.add((), started, forever, exec.StopOptions { grace })
+  Game { leader, pid, news }
+}
+
+fn leader_options(home: Path) -> exec.Start {
+  var modes = exec.TerminalModes {}
+  modes.set([:opost], false)  // This keeps carriage returns out of the log.
+  exec.Start {
+    input: :pipe,
+    // Writing to a pipe, C's printf would hold the ready message back until its buffer was full.
+    output: :terminal,
+    error: :pipe,
+    terminal_modes: modes,
+    rows: 24,
+    columns: 80,
+    folder: home,
+    // Everything that the program starts ends after it, even what has left its process group.
+    group: :tree(helper_time),
+  }
+}
+
+// `gone` comes last, once nothing is left of the leader, the game or its helpers.
+pub type Event = output(List<u8>) | gone(Ending)
+
+// Returns none if there's nothing to do but `wait`.
+pub fn Game.next(edit self) -> Event? {
+  loop {
+    event = try @leader.next()
+    match take event {
+      :output(_, piece) => return :output(piece)
+      :error(_, piece) => @news.extend(piece)
+      // A game whose leader has gone without a word was killed along with it.
+      :exited(_, _) => return :gone(@ending() else :killed(SignalKind.kill.number))
+      :writable(_) => {}
+    }
+  }
+}
+
+pub fn Game.wait(edit self) { @leader.wait() }
+
+fn Game.ending(self) -> Ending? {
+  if news_in(@news).last() is some(:ended(ending)) { ending } else { none }
+}
+
+pub fn Game.state(self) -> process.State {
+  if @ending() is not none { :ended } else { process.state(@pid) }
+}
+
+// If the game outlasts the grace, its leader kills it.
+pub fn Game.ask_to_stop(self) { @signal_all(:term) }
+
+// This would kill the leader too, so it does nothing until that has said how the game ended.
+pub fn Game.kill_leftovers(self) {
+  if @ending() is not none { @signal_all(:kill) }
+}
+
+// This reaches the leader, the game and all its helpers.
+fn Game.signal_all(self, signal: SignalKind) {
+  if @leader.child(()) is some(child) { _ = Exec.signal(child, signal, true) }
+}
+
+// The game should soon be gone, so a leader that's stuck won't be waited for forever.
+pub fn Game.expect_end(edit self) { @leader.set_time_limit((), leader_time) }
+
+// Begins to stop everything, when it no longer matters how the game ends. Its events go on.
+pub fn Game.interrupt(edit self) { @leader.stop(()) }
+
+// Stops everything, waits until it's gone, and drops the output that hasn't been read.
+pub fn Game.discard(edit self) { @leader.stop_all() }
 
 // This takes the place of main. The job is its input, since other users can read a process's
 // arguments.
@@ -39,6 +141,8 @@ pub fn lead() -> u8 {
   sockets.receive_signals([:term], stops => tell(run(job, stops)))
   0
 }
+
+fn tell(news: News) { _ = Stderr.write("{json.encode(news)}\n") }
 
 fn run(job: Job, stops: sockets.SignalQueue) -> News {
   options = exec.Start {

@@ -11,6 +11,9 @@ pub type Ending = exited(Int) | killed(Int) | stopped | frozen
 // `logged` is the first of the plan's fatal texts that it printed, if it printed any.
 pub data Outcome { was_ready: Bool, ending: Ending, logged: Text? = none }
 
+// The launch has no outcome, and says nothing about its pairs.
+pub type NoOutcome = cannot_start(Text) | interrupted
+
 pub fn Outcome.passed(self) -> Bool {
   // Neither a launch that never got ready nor one that crashed or froze can pass.
   claim if not @was_ready or @ending is :killed(_) | :frozen { not result }

@@ -6,7 +6,8 @@ import tasks
 import ./cover { Cover }
 import ./evidence { Trial, times_tried }
 import ./follow_up
-import ./launcher { Launcher, NoOutcome }
+import ./launcher { Launcher }
+import ./outcome { NoOutcome }
 import ./run_folder { Moved, RunFolder }
 import ./space { Launch, Option, Pair, Space, combination_count }
 import ./strategy
