@@ -8,6 +8,7 @@ part proofs/follow_up
 
 import random { Rng }
 import ./evidence { Failure, Trial }
+import ./failure_list { FailureList, repeats }
 import ./search
 import ./space { Launch, Pair, Space }
 
@@ -43,20 +44,24 @@ type Case {
 
 type Inquiry {
   space: read Space,
-  failures: List<Failure>,
+  failures: FailureList,
   cases: Map<Pair, Case>,
   has_any_passed: Bool,
 }
   // There's a case for each suspect of each failure, and it has all of that suspect's strikes.
-  claim every failure in @failures { not failure.suspects.is_empty() }
-  claim every failure in @failures { failure.suspects.all_distinct(pair => pair) }
-  claim every failure in @failures {
+  claim every failure in @failures.all { not failure.suspects.is_empty() }
+  claim every failure in @failures.all { failure.suspects.all_distinct(pair => pair) }
+  claim every failure in @failures.all {
     every pair: Pair {
       failure.suspects.has(pair) == (failure.launch.holds(pair) and @cases.has(pair))
     }
   }
-  claim every pair: Pair { case_of(@cases, pair).records(@failures, @failures, pair) }
-  claim every pair: Pair { case_of(@cases, pair).lists(@failures, @failures.size, pair) }
+  claim every pair: Pair {
+    case_of(@cases, pair).records(@failures.all, @failures.all, pair)
+  }
+  claim every pair: Pair {
+    case_of(@cases, pair).lists(@failures.all, @failures.all.size, pair)
+  }
 
 // If the pair can be launched as the only suspect, it has failed twice that way.
 pub spec fn has_had_its_chance(space: Space, trials: [Trial], pair: Pair) -> Bool {
@@ -82,7 +87,7 @@ pub fn next_launch(space: Space, trials: [Trial]) -> Launch? {
     }
 
     launch = inquiry.isolate(suspect, edit rng) else continue
-    if inquiry.repeated_by(launch).is_empty() {
+    if not inquiry.is_expected_to_fail(suspect, launch) {
       return inquiry.add_passengers(launch, suspect, suspects)
     }
 
@@ -133,68 +138,63 @@ fn Inquiry.new(space: Space, trials: [Trial]) -> Inquiry {
     }
   }
 
-  var failures = evidence.failures(trials)
-  spec all_failures = failures
-  failures.retain(failure => not failure.suspects.is_empty())
-  prove failures == all_failures.filter(failure => not failure.suspects.is_empty())
-  smaller = smaller_failures(failures)
+  var found = evidence.failures(trials)
+  spec all_found = found
+  found.retain(failure => not failure.suspects.is_empty())
+  prove found == all_found.filter(failure => not failure.suspects.is_empty())
+  failures = FailureList.new(found)
   var cases = Map<Pair, Case>()
-  for at in 0..failures.size {
+  for at in 0..failures.all.size {
     invariant every pair: Pair {
-      cases.has(pair) == any each in failures[..at] { each.suspects.has(pair) }
+      cases.has(pair) == any each in failures.all[..at] { each.suspects.has(pair) }
     }
 
-    invariant every pair: Pair { case_of(cases, pair).records(failures, failures[..at], pair) }
-    invariant every pair: Pair { case_of(cases, pair).lists(failures, at, pair) }
+    invariant every pair: Pair {
+      case_of(cases, pair).records(failures.all, failures.all[..at], pair)
+    }
 
-    proof smaller_are_enough(trials, failures, smaller, failures[at])
-    count_strikes(edit cases, failures, smaller, at)
+    invariant every pair: Pair { case_of(cases, pair).lists(failures.all, at, pair) }
+
+    proof smaller_are_enough(failures.all, failures.all[at])
+    count_strikes(edit cases, failures, at)
   }
 
   prove every pair: Pair {
-    failures.count(each => is_strike(failures, each, pair) and each.suspects.size == 1)
-      <= failures.count(each => evidence.is_only_suspect(trials, each.launch, pair))
+    failures.all.count(each => is_strike(failures.all, each, pair) and each.suspects.size == 1)
+      <= failures.all.count(each => evidence.is_only_suspect(trials, each.launch, pair))
   } by {
-    lone_strikes_are_real(trials, failures, pair)
+    lone_strikes_are_real(trials, failures.all, pair)
   }
 
   Inquiry { space, failures, cases, has_any_passed: trials.any(trial => trial.passed()) }
 }
 
-// Leaves out those with the most suspects, which can't explain another failure with any fewer. If
-// nothing has passed, that's all of them.
-fn smaller_failures(failures: [Failure]) -> List<Failure> {
-  claim every each in result { failures.has(each) }
-  claim every each in failures {
-    result.has(each) or every other in failures { each.suspects.size >= other.suspects.size }
-  }
-
-  most = failures.map(failure => failure.suspects.size).max() else return []
-  failures.filter(failure => failure.suspects.size < most)
-}
-
 // Adds one of the failures to the case against each of its suspects.
-fn count_strikes(edit cases: Map<Pair, Case>, failures: [Failure], smaller: [Failure], at: Size) {
-  require at < failures.size
-  proved require every pair: Pair { case_of(cases, pair).records(failures, failures[..at], pair) }
-  proved require every pair: Pair { case_of(cases, pair).lists(failures, at, pair) }
-  proved require failures[at].suspects.all_distinct(pair => pair)
+fn count_strikes(edit cases: Map<Pair, Case>, failures: FailureList, at: Size) {
+  require at < failures.all.size
   proved require every pair: Pair {
-    is_strike(smaller, failures[at], pair) == is_strike(failures, failures[at], pair)
+    case_of(cases, pair).records(failures.all, failures.all[..at], pair)
   }
 
-  claim every pair: Pair { case_of(cases, pair).lists(failures, at + 1, pair) }
+  proved require every pair: Pair { case_of(cases, pair).lists(failures.all, at, pair) }
+  proved require failures.all[at].suspects.all_distinct(pair => pair)
+  proved require every pair: Pair {
+    is_strike_by_smaller(failures.all, failures.all[at], pair)
+      == is_strike(failures.all, failures.all[at], pair)
+  }
+
+  claim every pair: Pair { case_of(cases, pair).lists(failures.all, at + 1, pair) }
   claim every pair: Pair {
-    case_of(cases, pair).records(failures, failures[..at + 1], pair)
+    case_of(cases, pair).records(failures.all, failures.all[..at + 1], pair)
   }
 
   claim every pair: Pair {
-    cases.has(pair) == ((old cases).has(pair) or failures[at].suspects.has(pair))
+    cases.has(pair) == ((old cases).has(pair) or failures.all[at].suspects.has(pair))
   }
 
-  suspects = failures[at].suspects
-  explanations = smaller.filter(other => repeats(failures[at].launch, other))
+  suspects = failures.all[at].suspects
   size = suspects.size
+  explanations = failures.explanations(failures.all[at].launch, size)
   for done, suspect in suspects {
     invariant every pair: Pair {
       cases.has(pair)
@@ -206,16 +206,17 @@ fn count_strikes(edit cases: Map<Pair, Case>, failures: [Failure], smaller: [Fai
     }
 
     invariant every pair: Pair {
-      suspects[done..].has(pair) or case_of(cases, pair).records(failures, failures[..at + 1], pair)
+      suspects[done..].has(pair)
+        or case_of(cases, pair).records(failures.all, failures.all[..at + 1], pair)
     }
 
     invariant every pair: Pair {
-      suspects[done..].has(pair) or case_of(cases, pair).lists(failures, at + 1, pair)
+      suspects[done..].has(pair) or case_of(cases, pair).lists(failures.all, at + 1, pair)
     }
 
     edit case = cases.get_or_insert(suspect, Case {})
     case.failed_in.push(at)
-    if explanations.all(other => other.launch.holds(suspect)) {
+    if explanations.all(other => failures.all[other].launch.holds(suspect)) {
       case.strikes += 1
       if size == 1 { case.strikes_alone += 1 }
       case.fewest_suspects = min(case.fewest_suspects else size, size)
@@ -223,43 +224,14 @@ fn count_strikes(edit cases: Map<Pair, Case>, failures: [Failure], smaller: [Fai
   }
 }
 
-// Whether the launch has all of the failure's suspects, and so is expected to fail too.
-fn repeats(launch: Launch, failure: Failure) -> Bool {
-  failure.suspects.all(pair => launch.holds(pair))
-}
-
-// The positions of the failures that the launch repeats. Each is found by its first suspect.
-fn Inquiry.repeated_by(self, launch: Launch) -> List<Size> {
-  claim every at, failure in @failures {
-    if repeats(launch, failure) { result.has(at) }
-  }
-
-  suspects = @suspects_in(launch)
-  var found = List<Size>()
-  for done, suspect in suspects {
-    invariant every at, failure in @failures {
-      if repeats(launch, failure) and suspects[..done].has(failure.suspects[0]) { found.has(at) }
-    }
-
-    prove @cases[suspect].lists(@failures, @failures.size, suspect)
-    found.append(
-      @cases[suspect].failed_in.filter(
-        at => @failures[at].suspects[0] == suspect and repeats(launch, @failures[at])
-      )
-    )
-  }
-
-  found
-}
-
 fn Inquiry.launches_with(self, suspect: Pair) -> List<Launch> {
-  @cases[suspect].failed_in.map(at => @failures[at].launch)
+  @cases[suspect].failed_in.map(at => @failures.all[at].launch)
 }
 
 // If nothing has passed, all of any launch's pairs are suspects, so there's no better company to
 // find.
 fn Inquiry.is_hopeless(self, suspect: Pair) -> Bool {
-  not @has_any_passed and not @cases[suspect].deserves(@failures[0].launch.pair_count())
+  not @has_any_passed and not @cases[suspect].deserves(@failures.all[0].launch.pair_count())
 }
 
 // Whether the suspect can only be tried in launches that have failed before.
@@ -283,9 +255,17 @@ fn Inquiry.is_worth_trying(self, suspect: Pair, launch: Launch) -> Bool {
   claim if result and launch.holds(suspect) { @times_failed(launch) < 3 }
 
   suspects = @suspects_in(launch)
+  proof smaller_are_enough(@failures.all, Failure { launch, suspects })
   proof repeats_are_strikes(self, suspect, launch, suspects)
   @cases[suspect].deserves(suspects.size)
-    and @repeated_by(launch).all(at => @failures[at].launch.holds(suspect))
+    and @failures.explanations(launch, suspects.size)
+      .all(at => @failures.all[at].launch.holds(suspect))
+}
+
+// Whether the launch repeats one of the suspect's failures. If it's worth trying, it repeats no
+// other.
+fn Inquiry.is_expected_to_fail(self, suspect: Pair, launch: Launch) -> Bool {
+  @cases[suspect].failed_in.any(at => repeats(launch, @failures.all[at]))
 }
 
 // Returns a launch with the suspect and as few others as can be found, if that's worth trying.
@@ -322,8 +302,8 @@ fn Inquiry.drop_common_value(self, suspect: Pair, edit rng: Rng) -> Launch? {
   claim if result is some(launch) { @times_failed(launch) == 0 }
 
   earlier = @cases[suspect].failed_in
-    .filter(at => @failures[at].suspects.size == 1)
-    .map(at => @failures[at].launch)
+    .filter(at => @failures.all[at].suspects.size == 1)
+    .map(at => @failures.all[at].launch)
   for common in earlier[0].choices() {
     if suspect.has(common) or not earlier.all(launch => launch.has(common)) { continue }
     found = search.find_launch(@space, suspect, edit rng, pair => {
@@ -335,7 +315,7 @@ fn Inquiry.drop_common_value(self, suspect: Pair, edit rng: Rng) -> Launch? {
     // It hasn't failed before, since it would then be among `earlier`, and have `common`.
     prove not launch.holds(Pair.of(common, suspect.first))
     proof lone_failures_are_strikes(self, suspect, launch)
-    prove every failure in @failures { failure.launch != launch }
+    prove every failure in @failures.all { failure.launch != launch }
     return launch
   }
 

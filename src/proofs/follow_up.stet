@@ -29,7 +29,7 @@ spec fn Case.lists(self, failures: [Failure], count: Int, suspect: Pair) -> Bool
 }
 
 spec fn Inquiry.times_failed(self, launch: Launch) -> Int {
-  @failures.count(failure => failure.launch == launch)
+  @failures.all.count(failure => failure.launch == launch)
 }
 
 spec fn Inquiry.is_alone_in(self, suspect: Pair, launch: Launch) -> Bool {
@@ -43,24 +43,30 @@ spec fn Inquiry.is_settled(self, suspect: Pair) -> Bool {
     or not any launch: Launch { @space.allows(launch) and @is_alone_in(suspect, launch) }
 }
 
-proof fn smaller_are_enough(
-  trials: [Trial],
-  failures: [Failure],
-  smaller: [Failure],
-  failure: Failure,
-) {
-  require failure.agrees_with(trials), every each in failures { each.agrees_with(trials) }
-  require every each in smaller { failures.has(each) }
-  require every each in failures {
-    smaller.has(each) or each.suspects.size >= failure.suspects.size
+spec fn is_strike_by_smaller(failures: [Failure], failure: Failure, suspect: Pair) -> Bool {
+  failure.suspects.has(suspect) and every other in failures {
+    if other.suspects.size < failure.suspects.size and repeats(failure.launch, other) {
+      other.launch.holds(suspect)
+    }
+  }
+}
+
+// A failure that's repeated by one with no more suspects has just the same ones.
+proof fn smaller_are_enough(failures: [Failure], failure: Failure) {
+  require every other in failures {
+    other.suspects.all_distinct(pair => pair) and every pair in other.suspects {
+      other.launch.holds(pair) and if failure.launch.holds(pair) { failure.suspects.has(pair) }
+    }
   }
 
   claim every pair: Pair {
-    is_strike(smaller, failure, pair) == is_strike(failures, failure, pair)
+    is_strike_by_smaller(failures, failure, pair) == is_strike(failures, failure, pair)
   }
 
   prove every other in failures {
-    if repeats(failure.launch, other) and not smaller.has(other) { repeats(other.launch, failure) }
+    if repeats(failure.launch, other) and other.suspects.size >= failure.suspects.size {
+      repeats(other.launch, failure)
+    }
   } by {
     pigeonhole(other.suspects, pair => pair, failure.suspects)
   }
@@ -86,12 +92,12 @@ proof fn repeats_are_strikes(
     suspects.has(pair) == (launch.holds(pair) and inquiry.cases.has(pair))
   }
 
-  claim if is_strike(inquiry.failures, Failure { launch, suspects }, suspect)
+  claim if is_strike(inquiry.failures.all, Failure { launch, suspects }, suspect)
       and inquiry.times_failed(launch) >= 3 {
     not case_of(inquiry.cases, suspect).deserves(suspects.size)
   }
 
-  failures = inquiry.failures
+  failures = inquiry.failures.all
   if not is_strike(failures, Failure { launch, suspects }, suspect) { return }
   prove every failure in failures {
     if failure.launch == launch { failure.suspects.size == suspects.size }
@@ -109,11 +115,11 @@ proof fn has_one(pairs: List<Pair>, only: Pair) {
 proof fn lone_failures_are_strikes(inquiry: Inquiry, suspect: Pair, launch: Launch) {
   require inquiry.is_alone_in(suspect, launch)
   claim inquiry.times_failed(launch) <= case_of(inquiry.cases, suspect).strikes_alone
-  claim every failure in inquiry.failures {
+  claim every failure in inquiry.failures.all {
     if failure.launch == launch { failure.suspects.size == 1 }
   }
 
-  failures = inquiry.failures
+  failures = inquiry.failures.all
   prove every failure in failures {
     if failure.launch == launch { failure.suspects.size == 1 }
   } by {
