@@ -1,5 +1,5 @@
 // Why no launch is tried for ever: each time that it fails is a strike against its suspect.
-part of follow_up
+part of strikes
 
 spec fn is_strike(failures: [Failure], failure: Failure, suspect: Pair) -> Bool {
   failure.suspects.has(suspect) and every other in failures {
@@ -28,17 +28,17 @@ spec fn Case.lists(self, failures: [Failure], count: Int, suspect: Pair) -> Bool
   }
 }
 
-spec fn Inquiry.times_failed(self, launch: Launch) -> Int {
+pub spec fn Inquiry.times_failed(self, launch: Launch) -> Int {
   @failures.all.count(failure => failure.launch == launch)
 }
 
-spec fn Inquiry.is_alone_in(self, suspect: Pair, launch: Launch) -> Bool {
+pub spec fn Inquiry.is_alone_in(self, suspect: Pair, launch: Launch) -> Bool {
   every pair: Pair {
     (launch.holds(pair) and @cases.has(pair)) == (pair == suspect)
   }
 }
 
-spec fn Inquiry.is_settled(self, suspect: Pair) -> Bool {
+pub spec fn Inquiry.is_settled(self, suspect: Pair) -> Bool {
   case_of(@cases, suspect).strikes_alone >= 2
     or not any launch: Launch { @space.allows(launch) and @is_alone_in(suspect, launch) }
 }
@@ -112,7 +112,7 @@ proof fn has_one(pairs: List<Pair>, only: Pair) {
   claim pairs.size == 1
 }
 
-proof fn lone_failures_are_strikes(inquiry: Inquiry, suspect: Pair, launch: Launch) {
+pub proof fn lone_failures_are_strikes(inquiry: Inquiry, suspect: Pair, launch: Launch) {
   require inquiry.is_alone_in(suspect, launch)
   claim inquiry.times_failed(launch) <= case_of(inquiry.cases, suspect).strikes_alone
   claim every failure in inquiry.failures.all {
