@@ -1,8 +1,13 @@
 // Chooses launches that separate the suspects. Each one is for a suspect that hasn't had a fair
 // chance yet. It keeps that apart from the others, except for some that are probably innocent too.
+//
+// The same results have to give the same launches, even in a later release. A record only has the
+// results, so a resumed run works out the rest again, and has to end as an unbroken one would. The
+// suspects share one `rng`, so even leaving out a search that finds nothing can change a launch.
 import random { Rng }
 import ./evidence { Trial }
 import ./search
+import ./shortcuts
 import ./space { Launch, Pair, Space }
 import ./strikes { Case, Inquiry }
 
@@ -49,11 +54,10 @@ pub fn next_launch(space: Space, trials: [Trial]) -> Launch? {
       return add_passengers(inquiry, launch, suspect, suspects)
     }
 
-    // This one is expected to fail again, so it waits for those that may clear something. The
-    // suspects share `rng`, so skipping any but all the rest would change their launches.
+    // A launch that's expected to fail again waits for those that may clear something.
     if confirmation is none {
-      if suspects[at + 1..].all(other => is_spent(inquiry, other)) { return launch }
       confirmation = launch
+      if shortcuts.can_skip_rest(inquiry, suspects[at + 1..]) { break }
     }
   }
 
@@ -73,19 +77,6 @@ fn risk(case: Case) -> F64 {
   1.0 / F64(fewest)
 }
 
-// If nothing has passed, all of any launch's pairs are suspects, so there's no better company to
-// find.
-fn is_hopeless(inquiry: Inquiry, suspect: Pair) -> Bool {
-  not inquiry.has_any_passed
-    and not inquiry.cases[suspect].deserves(inquiry.failures.all[0].launch.pair_count())
-}
-
-// Whether the suspect can only be tried in launches that have failed before.
-fn is_spent(inquiry: Inquiry, suspect: Pair) -> Bool {
-  is_hopeless(inquiry, suspect)
-    or Set.of(inquiry.launches_with(suspect)).size == inquiry.space.most_launches_with(suspect)
-}
-
 // Returns a launch with the suspect and as few others as can be found, if that's worth trying.
 fn isolate(inquiry: Inquiry, suspect: Pair, edit rng: Rng) -> Launch? {
   proved require inquiry.cases.has(suspect)
@@ -94,31 +85,32 @@ fn isolate(inquiry: Inquiry, suspect: Pair, edit rng: Rng) -> Launch? {
   claim if result is none { inquiry.is_settled(suspect) }
 
   earlier = inquiry.launches_with(suspect)
-  alone = search.find_launch(
-    inquiry.space,
-    suspect,
-    edit rng,
-    pair => rate_alone(inquiry, pair, suspect, earlier),
-  )
-
-  if alone is some(launch) {
-    proof strikes.lone_failures_are_strikes(inquiry, suspect, launch)
-    return if inquiry.cases[suspect].deserves(1) {
-      launch
-    } else {
-      drop_common_value(inquiry, suspect, edit rng)
-    }
+  launch = find_alone(inquiry, suspect, earlier, edit rng) else {
+    if shortcuts.can_skip_drafts(inquiry, suspect) { return none }
+    return best_draft(inquiry, suspect, earlier, edit rng)
   }
 
-  if is_hopeless(inquiry, suspect) { return none }
+  proof strikes.lone_failures_are_strikes(inquiry, suspect, launch)
+  if inquiry.cases[suspect].deserves(1) { return launch }
+  drop_common_value(inquiry, suspect, edit rng)
+}
+
+// Returns a launch with no other suspect, if there is one.
+fn find_alone(inquiry: Inquiry, suspect: Pair, earlier: [Launch], edit rng: Rng) -> Launch? {
+  space = inquiry.space
+  search.find_launch(space, suspect, edit rng, pair => rate_alone(inquiry, pair, suspect, earlier))
+}
+
+// Of the drafts that are worth trying, returns the one with the fewest suspects.
+fn best_draft(inquiry: Inquiry, suspect: Pair, earlier: [Launch], edit rng: Rng) -> Launch? {
+  claim if result is some(launch) { inquiry.space.allows(launch) }
+  claim if result is some(launch) { launch.holds(suspect) and inquiry.times_failed(launch) < 3 }
+
+  space = inquiry.space
   var drafts = List<Launch>()
   for _ in 0..drafts_per_suspect {
-    draft = search.find_launch(
-      inquiry.space,
-      suspect,
-      edit rng,
-      pair => rate(inquiry, pair, suspect, earlier),
-    )
+    draft =
+      search.find_launch(space, suspect, edit rng, pair => rate(inquiry, pair, suspect, earlier))
     drafts.push_unique(try draft)
   }
 

@@ -68,11 +68,62 @@ pub fn Inquiry.new(space: Space, trials: [Trial]) -> Inquiry {
     }
   }
 
+  failures = FailureList.new(failures_with_suspects(trials))
+  cases = build_cases(failures)
+  prove every pair: Pair {
+    failures.all.count(each => is_strike(failures.all, each, pair) and each.suspects.size == 1)
+      <= failures.all.count(each => evidence.is_only_suspect(trials, each.launch, pair))
+  } by {
+    lone_strikes_are_real(trials, failures.all, pair)
+  }
+
+  Inquiry { space, failures, cases, has_any_passed: trials.any(trial => trial.passed()) }
+}
+
+// The others are left to narrowing.stet.
+fn failures_with_suspects(trials: [Trial]) -> List<Failure> {
+  claim every each in result {
+    not each.suspects.is_empty()
+      and evidence.has_failed(trials, each.launch)
+      and each.agrees_with(trials)
+  }
+
+  claim every pair: Pair {
+    (any each in result { each.suspects.has(pair) }) == (evidence.status(trials, pair) == :suspect)
+  }
+
+  claim every pair: Pair {
+    result.count(each => evidence.is_only_suspect(trials, each.launch, pair))
+      <= evidence.times_alone(trials, pair)
+  }
+
+  claim every launch: Launch {
+    if any pair: Pair { launch.holds(pair) and not evidence.is_cleared(trials, pair) } {
+      result.count(each => each.launch == launch) == evidence.times_tried(trials, launch)
+    }
+  }
+
   var found = evidence.failures(trials)
   spec all_found = found
   found.retain(failure => not failure.suspects.is_empty())
   prove found == all_found.filter(failure => not failure.suspects.is_empty())
-  failures = FailureList.new(found)
+  found
+}
+
+fn build_cases(failures: FailureList) -> Map<Pair, Case> {
+  proved require every each in failures.all { shares_suspects(failures.all, each) }
+  claim every pair: Pair {
+    result.has(pair) == any each in failures.all { each.suspects.has(pair) }
+  }
+
+  claim every pair: Pair {
+    case_of(result, pair).records(failures.all, failures.all, pair)
+  }
+
+  claim every pair: Pair {
+    case_of(result, pair).lists(failures.all, failures.all.size, pair)
+  }
+
   var cases = Map<Pair, Case>()
   for at in 0..failures.all.size {
     invariant every pair: Pair {
@@ -89,14 +140,7 @@ pub fn Inquiry.new(space: Space, trials: [Trial]) -> Inquiry {
     count_strikes(edit cases, failures, at)
   }
 
-  prove every pair: Pair {
-    failures.all.count(each => is_strike(failures.all, each, pair) and each.suspects.size == 1)
-      <= failures.all.count(each => evidence.is_only_suspect(trials, each.launch, pair))
-  } by {
-    lone_strikes_are_real(trials, failures.all, pair)
-  }
-
-  Inquiry { space, failures, cases, has_any_passed: trials.any(trial => trial.passed()) }
+  cases
 }
 
 // Adds one of the failures to the case against each of its suspects.
@@ -160,6 +204,10 @@ pub fn Inquiry.launches_with(self, suspect: Pair) -> List<Launch> {
 
 // The launches in which it has failed as the only suspect.
 pub fn Inquiry.launches_alone(self, suspect: Pair) -> List<Launch> {
+  claim every failure in @failures.all {
+    if failure.suspects.has(suspect) and failure.suspects.size == 1 { result.has(failure.launch) }
+  }
+
   @cases[suspect].failed_in
     .filter(at => @failures.all[at].suspects.size == 1)
     .map(at => @failures.all[at].launch)

@@ -51,14 +51,18 @@ spec fn is_strike_by_smaller(failures: [Failure], failure: Failure, suspect: Pai
   }
 }
 
-// A failure that's repeated by one with no more suspects has just the same ones.
-proof fn smaller_are_enough(failures: [Failure], failure: Failure) {
-  require every other in failures {
+// Whether each suspect of the failures is one of this failure's too, if its launch holds it.
+spec fn shares_suspects(failures: [Failure], failure: Failure) -> Bool {
+  every other in failures {
     other.suspects.all_distinct(pair => pair) and every pair in other.suspects {
       other.launch.holds(pair) and if failure.launch.holds(pair) { failure.suspects.has(pair) }
     }
   }
+}
 
+// A failure that's repeated by one with no more suspects has just the same ones.
+proof fn smaller_are_enough(failures: [Failure], failure: Failure) {
+  require shares_suspects(failures, failure)
   claim every pair: Pair {
     is_strike_by_smaller(failures, failure, pair) == is_strike(failures, failure, pair)
   }
