@@ -1,7 +1,6 @@
 // Makes the attempts at one launch, each in a fresh folder.
 import io
 import sockets
-import system
 import tasks
 import unix { SignalKind }
 import ./command_script
@@ -9,9 +8,9 @@ import ./job { Job }
 import ./leader
 import ./outcome { NoOutcome, Outcome }
 import ./output_log { OutputLog }
-import ./pauses { despite_pauses, unless_paused }
+import ./pauses { unless_paused }
 import ./plan { Plan }
-import ./run_folder { RunFolder, set_aside }
+import ./run_folder { RunFolder }
 import ./space { Launch }
 import ./template { Folders }
 import ./watch
@@ -41,25 +40,27 @@ pub fn Launcher.run(self, launch: Launch, folder: RunFolder, number: Int) -> Out
 
   claim if succeeds { last Launcher.attempt returned some(result) }
 
-  folder.check_place()
+  var was_paused = false
   loop {
+    // In a moved folder, no attempt is begun, and a paused one isn't set aside. The game would
+    // have no home, and the message would give a path that may now be another run's.
+    folder.check_place()
+    if was_paused {
+      aside = folder.set_aside_paused(number)
+      io.print_error(
+        "paused during launch {number}, so it starts again (the discarded attempt is in {aside})"
+      )
+    }
+
     // A signal that was sent during a pause may not have canceled this task yet, so this asks too.
     (seen, signal) =
       sockets.until_signal(stop_signals, time_to_stop, () => @attempt(launch, folder, number))
     if signal is not none or tasks.is_canceled() { fail NoOutcome.interrupted }
     if seen is some(counted) { return counted }
-
-    folder.check_place()
-    aside = set_aside(folder.files, number, :paused)
-    io.print_error(
-      "paused during launch {number}, so it starts again (the discarded attempt is in {aside})"
-    )
+    was_paused = true
   }
 }
 
-// Makes the launch's folder, which mustn't exist yet. It gets the command, the output, and a folder
-// `home`, which is empty when the program starts in it.
-//
 // Returns none if the runner was paused. The program and its time limits go on during a pause, but
 // nobody reads its output, so it could be misjudged either way.
 fn Launcher.attempt(self, launch: Launch, folder: RunFolder, number: Int) -> Outcome? {
@@ -71,26 +72,16 @@ fn Launcher.attempt(self, launch: Launch, folder: RunFolder, number: Int) -> Out
   // One that counts has the outcome that was seen.
   claim if succeeds and result is some(counted) { watch.to_end returned counted }
 
-  if folder.files.exists("{number}") { fail folder.files.error("{number}", :exists) }
-  folder.files.make_folders("{number}/home", durable: false)
-
-  folders = Folders { plan: @plan_folder, launch: "{folder.real_path}/{number}/home" }
-  job = Job.new(@plan, launch, folders)
-  script = command_script.text(job, folders.launch)
-  despite_pauses(
-    () => folder.files.save("{number}/command.sh", system.raw_name_bytes(script), durable: false)
-  )
-  log_file = folder.files.create_new("{number}/output.log", replacing: none)
+  home = folder.real_home(number)
+  job = Job.new(@plan, launch, Folders { plan: @plan_folder, launch: home })
+  log_file = folder.begin_attempt(number, command_script.text(job, home))
   var log = OutputLog.new(log_file, kept_log_bytes)
 
   // A signal that came since the last launch only cancels this task at a wait.
   if tasks.sleep(0s) is not :woke { fail NoOutcome.interrupted }
 
   unless_paused(() => {
-    // The game finds its home by a path, which may lead elsewhere after an earlier pause.
-    folder.check_place()
-    home: Path = "{folder.path}/{number}/home"
-    var game = leader.start(job, home)
+    var game = leader.start(job, folder.home_to_start_in(number))
     watch.to_end(@plan, edit game, edit log) catch e {
       game.discard()
       fail e

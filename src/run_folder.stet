@@ -1,6 +1,7 @@
 // A run's folder, which holds its record. One runner at a time works on it.
 import file_details
 import io
+import system
 import tasks
 import ./cover { Cover }
 import ./evidence { Trial }
@@ -14,7 +15,7 @@ import ./strategy
 // which stays with it, wherever `path` may come to lead.
 pub type RunFolder {
   pub readonly path: Path,
-  pub readonly real_path: Text,
+  real_path: Text,
   pub readonly files: io.Folder,
   lock: io.Lock,
   record_size: Size,
@@ -23,6 +24,8 @@ pub type RunFolder {
 // The run's folder has been moved, removed or replaced.
 pub data Moved {}
 
+// Fails with Moved unless `path` still leads to this folder. It may be moved at any moment, so each
+// step that depends on that asks again, and says why.
 pub fn RunFolder.check_place(self) {
   is_there = @is_at_path() catch e {
     // Any other failure is the disk's, and doesn't say where the folder is.
@@ -171,11 +174,38 @@ fn read_record(path: Path, files: io.Folder) -> Record {
   saved
 }
 
+// The empty folder that a launch starts in, from the run's.
+fn home_of(number: Int) -> Text { "{number}/home" }
+
+// The absolute path by which a launch's game is told of its home.
+pub fn RunFolder.real_home(self, number: Int) -> Text { "{@real_path}/{home_of(number)}" }
+
+// A program can only be started in a folder by its path, which mustn't have come to lead to another
+// run's. A long pause may have passed since the attempt began.
+pub fn RunFolder.home_to_start_in(self, number: Int) -> Path {
+  @check_place()
+  @path.inside(home_of(number)) else panic("a run's path isn't empty")
+}
+
+// Makes a launch's folder, which mustn't exist yet, with its home and its command.sh. Returns its
+// output.log, which is empty.
+pub fn RunFolder.begin_attempt(self, number: Int, script: Str) -> io.File {
+  if @files.exists("{number}") { fail @files.error("{number}", :exists) }
+  @files.make_folders(home_of(number), durable: false)
+  despite_pauses(
+    () => @files.save("{number}/command.sh", system.raw_name_bytes(script), durable: false)
+  )
+  @files.create_new("{number}/output.log", replacing: none)
+}
+
+// Returns the path that the attempt's files then have.
+pub fn RunFolder.set_aside_paused(self, number: Int) -> Text { set_aside(@files, number, :paused) }
+
 // Why an attempt doesn't count.
-pub type Discard = paused | stopped
+type Discard = paused | stopped
 
 // Moves an attempt's files to the first free name such as 7-paused-1, and returns its path.
-pub fn set_aside(files: io.Folder, number: Int, why: Discard) -> Text {
+fn set_aside(files: io.Folder, number: Int, why: Discard) -> Text {
   var count = 0
   loop {
     count += 1
