@@ -7,14 +7,13 @@ import ./space { Launch, Pair, Space }
 // How many launches are drafted for each one that's kept. More would barely shorten the series.
 const drafts_per_launch = 20
 
-// An allowed pair is impossible if every launch that holds it also holds a forbidden one. The
-// first `recheck_count` launches are there to recheck an earlier run.
-pub data Cover { launches: List<Launch>, impossible: Set<Pair>, recheck_count: Size = 0 }
+// An allowed pair is impossible if every launch that holds it also holds a forbidden one.
+pub data Cover { launches: List<Launch>, impossible: Set<Pair> }
 
-pub spec fn Cover.is_complete_for(self, space: Space) -> Bool {
+pub spec fn is_complete(launches: [Launch], space: Space) -> Bool {
   every pair: Pair {
     if space.can_launch(pair) {
-      any launch in @launches { launch.holds(pair) }
+      any launch in launches { launch.holds(pair) }
     }
   }
 }
@@ -32,7 +31,7 @@ pub fn build(space: Space) -> Cover {
 
   // A pair is only set aside if no allowed launch holds it.
   claim every pair in result.impossible { not space.can_launch(pair) }
-  claim result.is_complete_for(space)
+  claim is_complete(result.launches, space)
   claim terminates
 
   var cover = Cover { launches: [], impossible: Set() }

@@ -15,7 +15,8 @@ import ./plan { BadPlan, Plan }
 import ./recheck { Recheck }
 import ./record { Header, Record }
 import ./report
-import ./run_folder { Refusal, RunFolder, refusal }
+import ./run_folder { Refusal, Run, RunFolder, refusal }
+import ./series { Series }
 import ./session
 import ./space { Launch, Pair, Space }
 import ./strategy
@@ -71,25 +72,25 @@ Options is cli.Cli {
 spec fn is_own(trial: Trial) -> Bool { session.has_happened(trial) or was_resumed_with(trial) }
 
 spec fn was_resumed_with(trial: Trial) -> Bool {
-  any run_folder.resume(_, _, _, _) returned resumed { resumed.1.trials.has(trial) }
+  any run_folder.resume(_, _, _, _) returned resumed { resumed.earlier.has(trial) }
 }
 
 spec fn has_passed_with(pair: Pair) -> Bool {
   (any Launcher.run(_, launch, _) returned outcome { launch.holds(pair) and outcome.passed() })
     or any run_folder.resume(_, _, _, _) returned resumed {
-      evidence.is_cleared(resumed.1.trials, pair)
+      evidence.is_cleared(resumed.earlier, pair)
     }
 }
 
 spec fn has_any_result() -> Bool {
   Launcher.run returned _
-    or any run_folder.resume(_, _, _, _) returned resumed { not resumed.1.trials.is_empty() }
+    or any run_folder.resume(_, _, _, _) returned resumed { not resumed.earlier.is_empty() }
 }
 
 spec fn have_all_passed() -> Bool {
   (every Launcher.run(_, _, _) returned outcome { outcome.passed() })
     and every run_folder.resume(_, _, _, _) returned resumed {
-      every trial in resumed.1.trials { trial.outcome.passed() }
+      every trial in resumed.earlier { trial.outcome.passed() }
     }
 }
 
@@ -102,7 +103,7 @@ fn run(options: Options) -> u8 {
 
   // The report only counts the run's own launches, and never those of a run that it rechecks.
   claim if options.resume is none { run_folder.resume never called }
-  claim before report.full(_, _, _, done) {
+  claim before report.full(_, _, done) {
     every trial in done.trials { is_own(trial) }
   }
 
@@ -153,53 +154,59 @@ fn run(options: Options) -> u8 {
   }
 
   plan_folder = folder_of(options.plan.path())
-  var (folder, record) = open_run(options, test_plan, plan_folder, covering)
-  series = recheck.series(record.header.rechecks, covering)
+  var opened = open_run(options, test_plan, plan_folder, covering)
   launcher = Launcher { plan: test_plan, plan_folder }
   (ran, signal) = sockets.until_signal(
     stop_signals,
     time_to_stop,
-    () => session.run(launcher, series, edit folder, record.trials, options.max_launches),
+    () => session.run(
+      launcher,
+      opened.series,
+      edit opened.folder,
+      opened.earlier,
+      options.max_launches,
+    ),
   )
 
-  prove every trial in ran.trials[record.trials.size..] { session.has_happened(trial) }
+  prove every trial in ran.trials[opened.earlier.size..] { session.has_happened(trial) }
 
   // Shells expect a program to end by the signal that it received. This waits for main to return.
   if signal is some(received) { Signals.exit_with_signal(received) }
 
   // This outranks any other end, and may have been its cause.
   var end = ran.end
-  folder.check_place() catch _ { end = :moved }
+  opened.folder.check_place() catch _ { end = :moved }
   done = session.Session { trials: ran.trials, end }
 
-  text = report.full(test_plan.space, series, record.header.rechecks, done)
+  text = report.full(test_plan.space, opened.series, done)
   if done.end is :moved {
     io.write_stdout(text)
     return done.exit_code()
   }
 
   // Each copy of the report is attempted, even if the other can't be written.
-  despite_pauses(() => folder.files.save("report.txt", text)) catch e {
+  despite_pauses(() => opened.folder.files.save("report.txt", text)) catch e {
     io.write_stdout(text)
     fail e
   }
 
   io.write_stdout(text)
-  io.print_error("The report and each launch's folder are in {folder.path}.")
+  io.print_error("The report and each launch's folder are in {opened.folder.path}.")
   done.exit_code()
 }
 
-fn open_run(options: Options, plan: Plan, plan_folder: Text, cover: Cover) -> (RunFolder, Record) {
-  proved require every launch in cover.launches { plan.space.allows(launch) }
-  proved require cover.launches.all_distinct(launch => launch)
+fn open_run(options: Options, plan: Plan, plan_folder: Text, covering: Cover) -> Run {
+  proved require every launch in covering.launches { plan.space.allows(launch) }
+  proved require covering.launches.all_distinct(launch => launch)
+  proved require cover.is_complete(covering.launches, plan.space)
   claim if succeeds {
-    if recheck.series(result.1.header.rechecks, cover) returns series {
-      strategy.is_on_course(plan.space, series, result.1.trials)
-    }
+    strategy.is_on_course(plan.space, result.series, result.earlier)
+      and cover.is_complete(result.series.launches, plan.space)
+      and result.series.launches.all_distinct(launch => launch)
   }
 
   if options.resume is some(stopped) {
-    return run_folder.resume(stopped.path(), plan, plan_folder, cover)
+    return run_folder.resume(stopped.path(), plan, plan_folder, covering)
   }
 
   results: Path = options.out?.path() else "launches"
@@ -208,8 +215,8 @@ fn open_run(options: Options, plan: Plan, plan_folder: Text, cover: Cover) -> (R
     header.rechecks = rechecks_of(earlier.path(), plan.space, results)
   }
 
-  record = Record { header, trials: [] }
-  (run_folder.create(results, record), record)
+  series = Series.new(header.rechecks, covering)
+  Run { folder: run_folder.create(results, Record { header, trials: [] }), series, earlier: [] }
 }
 
 fn rechecks_of(earlier: Path, space: Space, results: Path) -> List<Recheck> {

@@ -1,6 +1,5 @@
-// Picks the launches that try an earlier run's culprits again, and puts them first in a new run.
+// Picks the launches that try an earlier run's culprits again.
 import ./blame
-import ./cover { Cover }
 import ./evidence { Trial }
 import ./space { Launch, Option, Space }
 
@@ -46,30 +45,4 @@ fn match_by_name(options: [Option], launch: Launch, space: Space) -> Launch? {
 
   matched = Launch { values }
   if space.allows(matched) { matched } else { none }
-}
-
-// The rechecks, and then the covering series, with no launch twice.
-pub fn series(rechecks: [Recheck], cover: Cover) -> Cover {
-  claim result.recheck_count <= result.launches.size
-  claim every launch: Launch {
-    result.launches[..result.recheck_count].has(launch)
-      == any recheck in rechecks { recheck.launch == launch }
-  }
-
-  claim every launch: Launch {
-    result.launches.has(launch)
-      == (cover.launches.has(launch) or any recheck in rechecks { recheck.launch == launch })
-  }
-
-  claim if cover.launches.all_distinct(launch => launch) {
-    result.launches.all_distinct(launch => launch)
-  }
-
-  var first = List<Launch>()
-  for recheck in rechecks {
-    if recheck.launch is some(launch) { first.push_unique(launch) }
-  }
-
-  rest = cover.launches.filter(launch => not first.has(launch))
-  Cover { ..cover, launches: first + rest, recheck_count: first.size }
 }

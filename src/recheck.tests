@@ -41,11 +41,3 @@ test "a recheck doesn't fit a plan that lacks any of its values, or forbids any 
   expect launches_for(space_of([3, 3, 1])) == [none, launch("220")]
   expect launches_for(space_of([3, 3, 3], [pair("b2 c0")])) == [launch("001"), none]
 }
-
-test "culprits share a launch, which the covering series then leaves out" {
-  wanted: List<Launch?> = [launch("10"), none, launch("11"), launch("10")]
-  cover = Cover { launches: ["00", "10", "01"].map(text => launch(text)), impossible: Set() }
-  both = series(wanted.map(each => Recheck { culprit: "", launch: each }), cover)
-  expect both.launches == ["10", "11", "00", "01"].map(text => launch(text))
-  expect both.recheck_count == 2 and series([], cover) == cover
-}

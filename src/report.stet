@@ -5,6 +5,7 @@ import ./blame { Culprit }
 import ./cover { Cover }
 import ./evidence { Coverage, Trial }
 import ./recheck { Recheck }
+import ./series { Series }
 import ./session { Session }
 import ./space { Launch, Pair, Space }
 
@@ -23,23 +24,23 @@ pub fn preview(space: Space, cover: Cover) -> Text {
     + "{pair_count(allowed.size)}.\n"
 }
 
-pub fn full(space: Space, cover: Cover, rechecks: [Recheck], session: Session) -> Text {
+pub fn full(space: Space, series: Series, session: Session) -> Text {
   coverage = evidence.coverage(space, session.trials)
-  untested = coverage.untested.map(pair => pair_row(space, pair, why_untested(cover, pair)))
+  untested = coverage.untested.map(pair => pair_row(space, pair, why_untested(series, pair)))
   section("Launches", launch_rows(space, session))
     + section("Cleared", coverage.cleared.map(pair => pair_row(space, pair, "")))
     + section("Untested", untested)
     + section("Suspect", coverage.suspect.map(pair => pair_row(space, pair, "")))
-    + findings(space, session.trials, cover.recheck_count)
-    + section("Rechecked", rechecks.map(recheck => [
+    + findings(space, session.trials, series.recheck_count())
+    + section("Rechecked", series.rechecks.map(recheck => [
       recheck.culprit,
       verdict(recheck, session.trials),
     ]))
     + summary(coverage, session)
 }
 
-fn why_untested(cover: Cover, pair: Pair) -> Str {
-  if cover.impossible.has(pair) { "ruled out by the forbidden pairs" } else { "not reached" }
+fn why_untested(series: Series, pair: Pair) -> Str {
+  if series.impossible.has(pair) { "ruled out by the forbidden pairs" } else { "not reached" }
 }
 
 fn launch_rows(space: Space, session: Session) -> List<List<Text>> {

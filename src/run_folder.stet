@@ -7,8 +7,8 @@ import ./cover { Cover }
 import ./evidence { Trial }
 import ./pauses { despite_pauses }
 import ./plan { Plan }
-import ./recheck
 import ./record { Record }
+import ./series { Series }
 import ./strategy
 
 // Other runners are kept out until this is dropped. The folder is only changed through `files`,
@@ -20,6 +20,9 @@ pub type RunFolder {
   lock: io.Lock,
   record_size: Size,
 }
+
+// A run that this runner has opened. `earlier` has its results from before it was resumed.
+pub data Run { folder: RunFolder, series: Series, earlier: List<Trial> }
 
 // The run's folder has been moved, removed or replaced.
 pub data Moved {}
@@ -95,22 +98,21 @@ fn make_draft(results: io.Folder) -> (Text, io.Folder, io.Lock) {
 }
 
 // Takes over an earlier run, and makes its folder ready for the next launch.
-pub fn resume(path: Path, plan: Plan, plan_folder: Str, cover: Cover) -> (RunFolder, Record) {
+pub fn resume(path: Path, plan: Plan, plan_folder: Str, cover: Cover) -> Run {
+  // The rechecks and the results are those of this run's own record, which is of this plan.
   claim if succeeds {
-    result.1.header.plan_words == plan.words
-      and result.1.header.plan_folder == plan_folder
-      and strategy.is_on_course(
-        plan.space,
-        recheck.series(result.1.header.rechecks, cover),
-        result.1.trials,
-      )
+    last read_record(path, _) returned saved
+      and saved.header.plan_words == plan.words
+      and saved.header.plan_folder == plan_folder
+      and saved.trials == result.earlier
+      and Series.new(saved.header.rechecks, cover) == result.series
   }
 
-  // The results are those of this run's own record, and a refusal changes nothing.
   claim if succeeds {
-    last read_record(path, _) returned saved and saved == result.1
+    strategy.is_on_course(plan.space, result.series, result.earlier)
   }
 
+  // A refusal changes nothing.
   claim if fails Refusal(_) { io.Folder.save never called and set_aside never called }
 
   files = io.Folder.open_to_edit(path)
@@ -122,11 +124,8 @@ pub fn resume(path: Path, plan: Plan, plan_folder: Str, cover: Cover) -> (RunFol
   }
 
   if record.header.plan_words != plan.words { fail refusal(path, "it began with a different plan") }
-  if not strategy.can_go_on(
-    plan.space,
-    recheck.series(record.header.rechecks, cover),
-    record.trials,
-  ) {
+  series = Series.new(record.header.rechecks, cover)
+  if not strategy.can_go_on(plan.space, series, record.trials) {
     fail refusal(path, "its record is damaged, since its launches don't fit the plan")
   }
 
@@ -142,7 +141,8 @@ pub fn resume(path: Path, plan: Plan, plan_folder: Str, cover: Cover) -> (RunFol
     io.print_error("launch {cut_off} was cut off, so it starts again (its files are in {aside})")
   }
 
-  (RunFolder { path, real_path, files, lock, record_size: text.size }, record)
+  folder = RunFolder { path, real_path, files, lock, record_size: text.size }
+  Run { folder, series, earlier: record.trials }
 }
 
 // Reads an earlier run, and leaves it as it is.

@@ -3,12 +3,13 @@ part proofs/session
 
 import io
 import tasks
-import ./cover { Cover }
+import ./cover
 import ./evidence { Trial, times_tried }
 import ./follow_up
 import ./launcher { Launcher }
 import ./outcome { NoOutcome }
 import ./run_folder { Moved, RunFolder }
+import ./series { Series }
 import ./space { Launch, Option, Pair, Space, combination_count }
 import ./strategy
 
@@ -27,14 +28,14 @@ pub spec fn has_happened(trial: Trial) -> Bool {
 // `earlier` has the results from before the run was resumed, which don't count toward the limit.
 pub fn run(
   launcher: Launcher,
-  cover: Cover,
+  series: Series,
   edit folder: RunFolder,
   earlier: [Trial],
   max_launches: Int?,
 ) -> Session {
-  proved require strategy.is_on_course(launcher.plan.space, cover, earlier)
-  proved require cover.is_complete_for(launcher.plan.space)
-  proved require cover.launches.all_distinct(launch => launch)
+  proved require strategy.is_on_course(launcher.plan.space, series, earlier)
+  proved require cover.is_complete(series.launches, launcher.plan.space)
+  proved require series.launches.all_distinct(launch => launch)
 
   claim every trial in result.trials { launcher.plan.space.allows(trial.launch) }
 
@@ -69,12 +70,12 @@ pub fn run(
   // What's launched next, and whether the run is over, only depend on the results so far. So it
   // makes no difference where the run was stopped.
   claim every at in earlier.size..result.trials.size {
-    strategy.next_launch(launcher.plan.space, cover, result.trials[..at])
+    strategy.next_launch(launcher.plan.space, series, result.trials[..at])
       == result.trials[at].launch
   }
 
   claim (result.end is :finished)
-    == (strategy.next_launch(launcher.plan.space, cover, result.trials) is none
+    == (strategy.next_launch(launcher.plan.space, series, result.trials) is none
       and not result.trials.is_empty()
       and RunFolder.add_result never failed)
 
@@ -85,7 +86,7 @@ pub fn run(
     or result.trials.size - earlier.size == max_launches
     or Launcher.run failed _
     or RunFolder.add_result failed _
-    or (cover.launches.is_empty() and result.trials.is_empty())
+    or (series.launches.is_empty() and result.trials.is_empty())
 
   // A run that finishes has started the program, and has tried every pair that can be launched.
   claim if result.end is :finished { not result.trials.is_empty() }
@@ -103,12 +104,12 @@ pub fn run(
   }
 
   var trials = copy earlier
-  while strategy.next_launch(launcher.plan.space, cover, trials) is some(launch) {
+  while strategy.next_launch(launcher.plan.space, series, trials) is some(launch) {
     // There are only so many launches, so this is why the loop ends.
     invariant every each: Launch { times_tried(trials, each) <= 3 }
     invariant Launcher.run.calls.size == trials.size - earlier.size
-    invariant every at in 0..min(trials.size, cover.launches.size) {
-      trials[at].launch == cover.launches[at]
+    invariant every at in 0..min(trials.size, series.launches.size) {
+      trials[at].launch == series.launches[at]
     }
 
     if trials.size - earlier.size == max_launches {
@@ -140,7 +141,7 @@ pub fn run(
       return Session { trials, end }
     }
 
-    io.print_error("launch {number} {place_in(cover, number)}: {outcome.describe()}")
+    io.print_error("launch {number} {place_in(series, number)}: {outcome.describe()}")
   }
 
   // A program that was never started mustn't seem to have passed.
@@ -151,9 +152,9 @@ pub fn run(
   Session { trials, end: :finished }
 }
 
-fn place_in(cover: Cover, number: Int) -> Text {
-  if number > cover.launches.size { return "(follow-up)" }
-  "of {cover.launches.size}" + if number <= cover.recheck_count { " (recheck)" } else { "" }
+fn place_in(series: Series, number: Int) -> Text {
+  if number > series.launches.size { return "(follow-up)" }
+  "of {series.launches.size}" + if number <= series.recheck_count() { " (recheck)" } else { "" }
 }
 
 pub fn Session.exit_code(self) -> u8 {

@@ -3,6 +3,7 @@
 import crc
 import random
 import ./blame
+import ./cover
 import ./evidence
 import ./examples {
   SmallSpace, choice, every_allowed_launch, is_in, pair, pick_pairs, space_of, trial_of,
@@ -15,7 +16,7 @@ fn crashes(bugs: [List<Choice>], launch: Launch) -> Bool {
 }
 
 fn play(space: Space, passes: fn(Launch, Int) -> Bool) -> List<Trial> {
-  series = cover.build(space)
+  series = Series.new([], cover.build(space))
   var trials = List<Trial>()
   while next_launch(space, series, trials) is some(launch) {
     expect not space.forbidden.any(forbidden => is_in(forbidden, launch))
