@@ -7,7 +7,7 @@ import sockets
 import system
 import ./cover { Cover }
 import ./evidence { Trial }
-import ./launcher { Launcher, stop_signals, time_to_stop }
+import ./launcher { Launcher }
 import ./leader
 import ./links
 import ./pauses { despite_pauses }
@@ -144,55 +144,43 @@ fn run(options: Options) -> u8 {
 
   test_plan = plan.parse(despite_pauses(() => io.read_text(options.plan.path())))
   covering = cover.build(test_plan.space)
-  if options.dry_run {
-    io.write_stdout(report.preview(test_plan.space, covering))
-    if covering.launches.is_empty() {
-      return io.report(2, "pairlaunch: the forbidden pairs rule out every launch")
-    }
-
-    return 0
-  }
+  if options.dry_run { return preview(test_plan.space, covering) }
 
   plan_folder = folder_of(options.plan.path())
   var opened = open_run(options, test_plan, plan_folder, covering)
   launcher = Launcher { plan: test_plan, plan_folder }
-  (ran, signal) = sockets.until_signal(
-    stop_signals,
-    time_to_stop,
-    () => session.run(
-      launcher,
-      opened.series,
-      edit opened.folder,
-      opened.earlier,
-      options.max_launches,
-    ),
-  )
-
-  prove every trial in ran.trials[opened.earlier.size..] { session.has_happened(trial) }
-
-  // Shells expect a program to end by the signal that it received. This waits for main to return.
-  if signal is some(received) { Signals.exit_with_signal(received) }
-
-  // This outranks any other end, and may have been its cause.
-  var end = ran.end
-  opened.folder.check_place() catch _ { end = :moved }
-  done = session.Session { trials: ran.trials, end }
-
-  text = report.full(test_plan.space, opened.series, done)
-  if done.end is :moved {
-    io.write_stdout(text)
-    return done.exit_code()
-  }
-
-  // Each copy of the report is attempted, even if the other can't be written.
-  despite_pauses(() => opened.folder.files.save("report.txt", text)) catch e {
-    io.write_stdout(text)
-    fail e
-  }
-
-  io.write_stdout(text)
-  io.print_error("The report and each launch's folder are in {opened.folder.path}.")
+  done = session.run_until_signal(launcher, edit opened, options.max_launches)
+  publish(report.full(test_plan.space, opened.series, done), opened.folder, done.end)
   done.exit_code()
+}
+
+fn preview(space: Space, covering: Cover) -> u8 {
+  io.write_stdout(report.preview(space, covering))
+  if covering.launches.is_empty() {
+    return io.report(2, "pairlaunch: the forbidden pairs rule out every launch")
+  }
+
+  0
+}
+
+// Saves the report and prints it. Each is attempted, even if the other can't be done.
+fn publish(text: Str, folder: RunFolder, end: session.End) {
+  saving = try_to_save(text, folder, end)
+  io.write_stdout(text)
+  match saving {
+    :saved => io.print_error("The report and each launch's folder are in {folder.path}.")
+    :skipped => {}
+    :failed(failure) => fail failure
+  }
+}
+
+type Saving = saved | skipped | failed(io.Error)
+
+fn try_to_save(text: Str, folder: RunFolder, end: session.End) -> Saving {
+  // The report may have a last result that the moved folder's record doesn't.
+  if end is :moved { return :skipped }
+  folder.save_report(text) catch e { return :failed(e) }
+  :saved
 }
 
 fn open_run(options: Options, plan: Plan, plan_folder: Text, covering: Cover) -> Run {

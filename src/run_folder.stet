@@ -16,7 +16,7 @@ import ./strategy
 pub type RunFolder {
   pub readonly path: Path,
   real_path: Text,
-  pub readonly files: io.Folder,
+  files: io.Folder,
   lock: io.Lock,
   record_size: Size,
 }
@@ -234,4 +234,8 @@ pub fn RunFolder.add_result(edit self, number: Int, trial: Trial) {
   }))
 
   @record_size += line.size
+}
+
+pub fn RunFolder.save_report(self, text: Str) {
+  despite_pauses(() => @files.save("report.txt", text))
 }

@@ -2,13 +2,14 @@
 part proofs/session
 
 import io
+import sockets
 import tasks
 import ./cover
 import ./evidence { Trial, times_tried }
 import ./follow_up
-import ./launcher { Launcher }
+import ./launcher { Launcher, stop_signals, time_to_stop }
 import ./outcome { NoOutcome }
-import ./run_folder { Moved, RunFolder }
+import ./run_folder { Moved, Run, RunFolder }
 import ./series { Series }
 import ./space { Launch, Option, Pair, Space, combination_count }
 import ./strategy
@@ -24,9 +25,31 @@ pub spec fn has_happened(trial: Trial) -> Bool {
   }
 }
 
+// Carries the run on until it ends or a signal stops it, and has the last word on why it ended.
+pub fn run_until_signal(launcher: Launcher, edit opened: Run, max_launches: Int?) -> Session {
+  proved require strategy.is_on_course(launcher.plan.space, opened.series, opened.earlier)
+  proved require cover.is_complete(opened.series.launches, launcher.plan.space)
+  proved require opened.series.launches.all_distinct(launch => launch)
+  claim every trial in result.trials { (old opened.earlier).has(trial) or has_happened(trial) }
+
+  var (session, signal) = sockets.until_signal(
+    stop_signals,
+    time_to_stop,
+    () => run(launcher, opened.series, edit opened.folder, opened.earlier, max_launches),
+  )
+
+  // Shells expect a program to end by the signal that it received. This waits for main to return.
+  if signal is some(received) { Signals.exit_with_signal(received) }
+
+  // A lost folder outranks any other end, and may have been its cause. A signal or a failure can
+  // end a launch before any other check has noticed.
+  opened.folder.check_place() catch _ { session.end = :moved }
+  session
+}
+
 // It doesn't fail, since whatever ends it, the launches up to then are worth reporting.
 // `earlier` has the results from before the run was resumed, which don't count toward the limit.
-pub fn run(
+fn run(
   launcher: Launcher,
   series: Series,
   edit folder: RunFolder,
