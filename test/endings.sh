@@ -4,27 +4,22 @@
 set -eu
 . "$(dirname "$0")/helpers.sh"
 
-judge() {
-  one_launch "ulimit -c 0; $1"
-  if [ "$2" = passed ]; then exit_code=0; else exit_code=1; fi
-  expect_exit $exit_code "$PROGRAM" plan --max-launches 1
-  expect_text out "a=1  b=1  $2"
-}
-
-ends_at_once() { judge "echo up; $1" "$2"; }
+ends_at_once() { expect_verdict "echo up; $1" "$2"; }
 
 # Freeing a real game's gigabytes delays the news of its end. This has the same effect without the
 # memory, by pausing the process that would bring the news until the watch is over.
 ends_slowly() {
   (eventually test -s parent; sleep 2; kill -CONT "$(cat parent)") &
-  judge "sleep 0.2; echo \$PPID > \"\$1/parent\"; kill -STOP \$PPID; echo up; $1" "$2"
+  expect_verdict "sleep 0.2; echo \$PPID > \"\$1/parent\"; kill -STOP \$PPID; echo up; $1" "$2"
 }
 
-ends_when_stopped() { judge "trap 'trap - TERM; $1' TERM; echo up; sleep 100 & wait" "$2"; }
+ends_when_stopped() {
+  expect_verdict "trap 'trap - TERM; $1' TERM; echo up; sleep 100 & wait" "$2"
+}
 
 # A script that waits for the game, and passes on its exit code as a shell does.
 ends_under_script() {
-  judge "trap : TERM; sh -c 'trap \"\$0\" TERM; echo up; sleep 100 & wait' '$1'; exit" "$2"
+  expect_verdict "trap : TERM; sh -c 'trap \"\$0\" TERM; echo up; sleep 100 & wait' '$1'; exit" "$2"
 }
 
 # Each launch ends badly when it's stopped, but only one pair's ending is a fault.
@@ -37,7 +32,6 @@ ready up
 watch 300ms
 END
   cat > game.sh <<'END'
-ulimit -c 0
 if [ "$1 $2" = "gl taa" ]; then trap 'kill -ABRT $$' TERM; else trap 'exit 3' TERM; fi
 sleep 5 &
 echo up

@@ -3,42 +3,30 @@
 set -eu
 . "$(dirname "$0")/helpers.sh"
 
-# Runs a game with the body $1, which should get the verdict $2. Other arguments are plan lines.
-judge() {
-  body=$1 verdict=$2
-  shift 2
-  one_launch "$body" "$@"
-  if [ "$verdict" = passed ]; then exit_code=0; else exit_code=1; fi
-  expect_exit $exit_code "$PROGRAM" plan --max-launches 1
-  expect_text out "a=1  b=1  $verdict"
-  expect_text err "launch 1 of 1: $verdict"
-}
-
 filler() { echo "yes loading | head -c $1"; }
 
 # The text follows $1 bytes, and comes before $2 more.
 in_flood() {
-  judge "echo up; $(filler "$1"); printf FATAL; $(filler "$2")" 'logged FATAL' \
-    'watch 1m' 'fatal FATAL'
+  expect_verdict "echo up; $(filler "$1"); printf FATAL; $(filler "$2")" 'logged FATAL' 'watch 1m'
 }
 
 # Neither the line that marks the gap, nor what's on each side of it, was printed as it's logged.
 only_in_cut_log() {
-  judge "echo up; $(filler 9000000)" passed 'watch 1m' 'fatal "left out"' "fatal \$'\\n['"
+  expect_verdict "echo up; $(filler 9000000)" passed 'watch 1m' 'fatal "left out"' "fatal \$'\\n['"
   expect_text launches/run-1/1/output.log 'left out'
 }
 
 has_many_texts() {
-  judge "echo up; $(filler 10000000); echo 'error 1000: error 999:'" "logged 'error 999:'" \
-    'watch 1m' "$(seq -f 'fatal "error %g:"' 1000)"
+  expect_verdict "echo up; $(filler 10000000); echo 'error 1000: error 999:'" \
+    "logged 'error 999:'" 'watch 1m' "$(seq -f 'fatal "error %g:"' 1000)"
 }
 
-start judge 'echo FATAL; echo up; exec sleep 100' 'logged FATAL' 'fatal FATAL'
-start judge 'echo up; printf FAT; sleep 0.1; printf AL >&2' 'logged FATAL' 'fatal FATAL' 'watch 1m'
-start judge '(echo FATAL) & wait; echo up' 'logged FATAL' 'fatal FATAL'
-start judge 'trap "printf FATAL; exit" TERM; echo up; sleep 100 & wait' 'logged FATAL' 'fatal FATAL'
-start judge 'echo up; echo E' "logged \$'p\\x0aE'" "fatal \$'p\\nE'" 'watch 1m'
-start judge 'printf "\377致命的\377up"' "logged '致命的'" 'fatal 致命的'
+start expect_verdict 'echo FATAL; echo up; exec sleep 100' 'logged FATAL'
+start expect_verdict 'echo up; printf FAT; sleep 0.1; printf AL >&2' 'logged FATAL' 'watch 1m'
+start expect_verdict '(echo FATAL) & wait; echo up' 'logged FATAL'
+start expect_verdict 'trap "printf FATAL; exit" TERM; echo up; sleep 100 & wait' 'logged FATAL'
+start expect_verdict 'echo up; echo E' "logged \$'p\\x0aE'" "fatal \$'p\\nE'" 'watch 1m'
+start expect_verdict 'printf "\377致命的\377up"' "logged '致命的'" 'fatal 致命的'
 wait_for_cases
 
 # The text is cut in two at either end of the log's gap, or is inside it, or comes last.

@@ -17,7 +17,7 @@ helper() {
 }
 
 logs_last_words() {
-  expect_verdict "ulimit -c 0; $(helper "$1" 'sleep 0.3; echo up FATAL'); $2" "$3" 'watch 1m'
+  expect_verdict "$(helper "$1" 'sleep 0.3; echo up FATAL'); $2" "$3" 'watch 1m'
   expect_text launches/run-1/1/output.log 'up FATAL'
 }
 

@@ -50,7 +50,7 @@ wait_for_cases
 # Whoever suspends it, by whichever signal, and however it then takes being stopped.
 for freeze in 'kill -STOP $$' 'kill -TSTP $$' 'kill -STOP 0' '(sleep 0.2; kill -STOP $$) & wait'; do
   for on_term in - '""' '"exit 0"' '"echo FATAL; exit 3"' '"kill -SEGV $$"'; do
-    start expect_verdict "ulimit -c 0; trap $on_term TERM; echo up; $freeze; sleep 9 & wait" "$frozen"
+    start expect_verdict "trap $on_term TERM; echo up; $freeze; sleep 9 & wait" "$frozen"
   done
 done
 wait_for_cases

@@ -1,5 +1,8 @@
 # Shared by the scripts here, which each run the built $PROGRAM in an empty folder.
 
+# Many games here crash on purpose.
+ulimit -c 0
+
 fail() {
   echo "$*"
   exit 1
@@ -27,7 +30,8 @@ one_launch() {
   printf '%s\n' 'run ./game {here} {a} {b}' 'ready up' 'option a 1' 'option b 1' "$@" > plan
 }
 
-# Runs a bash game with the body $1, which should get the verdict $2. The rest are plan lines.
+# Launches a bash game with the body $1 once, and expects the verdict $2. The plan has the line
+# `fatal FATAL`, and then any other arguments.
 expect_verdict() {
   body=$1 verdict=$2
   shift 2
@@ -36,7 +40,18 @@ expect_verdict() {
   if [ "$verdict" = passed ]; then exit_code=0; else exit_code=1; fi
   expect_exit $exit_code "$PROGRAM" plan --max-launches 1
   expect_text out "a=1  b=1  $verdict"
+  expect_text err "launch 1 of 1: $verdict"
 }
+
+# Starts the runner in the background, on the file plan and with any arguments, and sets $runner.
+# What it prints goes to the files report and progress. A shell would have it ignore SIGINT.
+start_runner() {
+  env --default-signal "$PROGRAM" plan "$@" > report 2> progress &
+  runner=$!
+}
+
+# Lists all that's in the folder $1, in a way that shows any change.
+snapshot() { find "$1" -printf '%p %i %s %T@\n' | sort; }
 
 is_running() {
   [ -e "/proc/$1" ] && ! grep -qs '^State:.Z' "/proc/$1/status"

@@ -36,12 +36,10 @@ expect_log() {
   fi | cmp - "$1"
 }
 
-# The game prints, and then ends by the command $3, which should get exit code $4 and verdict $5.
+# The game prints, and then ends by the command $3, which should get the verdict $4.
 ends() {
   write_output "$1" "$2"
-  one_launch "ulimit -c 0; cat \"\$1/printed\"; $3" 'watch 1m'
-  expect_exit "$4" "$PROGRAM" plan --max-launches 1
-  expect_text out "a=1  b=1  $5"
+  expect_verdict "cat \"\$1/printed\"; $3" "$4" 'watch 1m'
   expect_log $log
 }
 
@@ -51,8 +49,7 @@ start_flood() {
   one_launch "${2-}"'
     [ ! -e "$1/done" ] || exec echo up
     sleep 100 & cat "$1/printed"; : > "$1/done"; wait' 'watch 1m'
-  env --default-signal "$PROGRAM" plan > report 2>&1 &
-  runner=$!
+  start_runner
   eventually test -e done
 }
 
@@ -99,15 +96,15 @@ wait_for_cases
 
 # The output ends on each side of both limits.
 for size in 3999999 4000000 4000001 7999999 8000000 8000001; do
-  start ends 0 $((size - 2)) 'exit 0' 0 passed
+  start ends 0 $((size - 2)) 'exit 0' passed
 done
 wait_for_cases
 
 # The message is cut in two at either end of the gap, or is inside it, or comes last.
-start ends 3999999 9000000 'exit 0' 0 passed
-start ends 9000000 3999999 'exit 3' 1 'exited with 3 after it was ready'
-start ends 5000000 5000001 'exit 0' 0 passed
-start ends 30000000 0 'kill -SEGV $$' 1 'killed by SIGSEGV after it was ready'
+start ends 3999999 9000000 'exit 0' passed
+start ends 9000000 3999999 'exit 3' 'exited with 3 after it was ready'
+start ends 5000000 5000001 'exit 0' passed
+start ends 30000000 0 'kill -SEGV $$' 'killed by SIGSEGV after it was ready'
 wait_for_cases
 
 start is_interrupted 100 INT 130

@@ -3,24 +3,21 @@
 set -eu
 . "$(dirname "$0")/helpers.sh"
 
-snapshot() { find launches/ -printf '%p %i %s %T@\n' | sort; }
-
 # The command $1 takes the folder away during the first launch, and a second run takes its name.
 # The first runner is sent the signal $2, and should exit with $3.
 loses_folder() {
   one_launch 'echo up; until [ -e "$1/go" ]; do sleep 0.05; done' \
     'watch 30s' 'option c 1 2' 'env C={c}'
   sed 's|./game|false|' plan > other
-  env --default-signal "$PROGRAM" plan > report 2> progress &
-  runner=$!
+  start_runner
   eventually test -s launches/run-1/1/output.log
   eval "$1"
   "$PROGRAM" other > out 2> err || :
-  snapshot > before
+  snapshot launches/ > before
 
   if [ "$2" = none ]; then touch go; else kill -s "$2" $runner; fi
   expect_exit "$3" wait $runner
-  snapshot | diff before -
+  snapshot launches/ | diff before -
   [ "$2" != none ] || expect_text report '1 launch: 1 passed, 0 failed.'
   [ "$(tail -1 report)" = "Stopped early: the run's folder was moved or removed" ] ||
     fail "the report is: $(cat report progress)"

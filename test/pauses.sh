@@ -5,8 +5,7 @@ set -eu
 
 # Starts the runner, and pauses it once the game has written the file pids.
 start_and_pause() {
-  env --default-signal "$PROGRAM" plan --max-launches 1 > report 2> progress &
-  runner=$!
+  start_runner --max-launches 1
   eventually test -s pids
   kill -STOP $runner
 }
@@ -59,8 +58,7 @@ pause_between_launches() {
   mkfifo progress
   exec 3<> progress
   dd if=/dev/zero of=progress bs=1 oflag=nonblock 2> /dev/null || :
-  "$PROGRAM" plan > report 2>&3 &
-  runner=$!
+  start_runner
   eventually test -s pids
   eventually has_closed_log
   kill -STOP $runner

@@ -20,14 +20,11 @@ hang_at() {
   rm -f pid
   echo "$1" > hang
   shift
-  env --default-signal "$PROGRAM" plan "$@" > report 2> progress &
-  runner=$!
+  start_runner "$@"
   eventually test -s pid
 }
 
 run='my runs/run-1'
-
-snapshot() { find "$run" -printf '%p %i %s %T@\n' | sort; }
 
 # Each resumption comes straight after the stop, so nothing may still hold the run.
 survives() {
@@ -54,12 +51,12 @@ keeps_others_out() {
   write_game
   hang_at 5 --out 'my runs'
   kill -STOP $runner
-  snapshot > before
+  snapshot "$run" > before
   expect_exit 2 "$PROGRAM" plan --resume "$run"
   expect_text err 'another runner is working on it'
   expect_exit 2 "$PROGRAM" plan --recheck "$run"
   expect_text err 'another runner is working on it'
-  snapshot | diff before -
+  snapshot "$run" | diff before -
   kill -CONT $runner
   expect_exit 1 wait $runner
   diff unbroken/run-1/report.txt report
@@ -85,7 +82,7 @@ is_rechecked() {
   write_game
   run=$PWD/unbroken/run-1
   chmod -R a-w "$run"
-  snapshot > before
+  snapshot "$run" > before
   sed -i 's/!= 22/!= 0/' game
   mkdir elsewhere
   (
@@ -93,7 +90,7 @@ is_rechecked() {
     expect_exit 0 "$PROGRAM" ../plan --recheck "$run"
     expect_text launches/run-1/report.txt '  a=2 b=2  passed in launch 1'
   )
-  snapshot | diff before -
+  snapshot "$run" | diff before -
   chmod -R u+w "$run"
 }
 

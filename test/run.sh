@@ -50,10 +50,10 @@ expect_exit 0 "$PROGRAM" plan --out flood
 [ "$(wc -c < flood/run-1/1/output.log)" = 5000002 ] || fail 'output was lost'
 
 echo 'A crash counts after the ready message, and even as the launch is being stopped.'
-one_launch 'ulimit -c 0; echo up; kill -SEGV $$' 'watch 1m'
+one_launch 'echo up; kill -SEGV $$' 'watch 1m'
 expect_exit 1 "$PROGRAM" plan
 expect_text out 'killed by SIGSEGV after it was ready'
-one_launch 'ulimit -c 0; trap "kill -ABRT $$" TERM; echo up; sleep 100 & wait' 'watch 0s'
+one_launch 'trap "kill -ABRT $$" TERM; echo up; sleep 100 & wait' 'watch 0s'
 expect_exit 1 "$PROGRAM" plan
 expect_text out 'killed by SIGABRT after it was ready'
 

@@ -9,8 +9,7 @@ one_launch 'trap "" TERM; setsid sleep 100 & echo $$ $! > "$1/pids"; wait' 'time
 for ending in INT:130 TERM:143 HUP:129 KILL:137; do
   signal=${ending%:*}
   rm -f pids
-  env --default-signal "$PROGRAM" plan --out "$signal" > report 2>&1 &
-  runner=$!
+  start_runner --out "$signal"
   eventually test -s pids
   kill -s "$signal" "$runner"
   expect_exit "${ending#*:}" wait "$runner"
