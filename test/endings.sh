@@ -1,6 +1,6 @@
 #!/bin/sh
 # A game that ends during the watch is judged by how it ended, however long it takes to be gone.
-# Once it's being stopped, only a fault counts.
+# One that hangs is stopped, and then only a fault counts.
 set -eu
 . "$(dirname "$0")/helpers.sh"
 
@@ -64,7 +64,21 @@ END
   diff expected out
 }
 
+never_gets_ready() {
+  one_launch "$1" 'timeout 300ms'
+  expect_exit 1 timeout 30 "$PROGRAM" plan
+  expect_text out 'not ready in time'
+}
+
 start blames_only_the_fault
+for hang in 'trap "" TERM; sleep 100' 'while :; do echo loading; done' 'kill -STOP $$'; do
+  start never_gets_ready "$hang"
+done
+
+# It makes no difference how long the watch is.
+start expect_verdict 'echo up; kill -SEGV $$' 'killed by SIGSEGV after it was ready' 'watch 1m'
+start expect_verdict 'trap "kill -ABRT $$" TERM; echo up; sleep 100 & wait' \
+  'killed by SIGABRT after it was ready' 'watch 0s'
 wait_for_cases
 
 for way in ends_at_once ends_slowly; do

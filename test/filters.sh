@@ -51,7 +51,23 @@ waits_no_longer() {
   expect_exit 0 timeout 20 "$PROGRAM" plan
 }
 
+# A helper that has left the session still ends with the launch, which ends by the command $1.
+leaves_no_helper() {
+  expect_verdict "setsid sh -c 'echo \$\$ > \"\$0\"; exec sleep 100' \"\$1/helper\" &
+    until [ -s \"\$1/helper\" ]; do sleep 0.05; done; echo up; $1" passed 'watch 200ms'
+  ! is_running "$(cat helper)" || fail 'the helper is still running'
+}
+
+# A game that a script starts with & is only a helper, so it gets that second and no watch.
+is_not_watched() {
+  expect_verdict '{ sleep 20; touch "$1/watched"; exit 3; } & echo up' passed 'watch 1m'
+  [ ! -e watched ] || fail 'the game was watched'
+}
+
 start waits_no_longer
+start leaves_no_helper 'exit 0'
+start leaves_no_helper 'sleep 100'
+start is_not_watched
 wait_for_cases
 
 # Sparing the helpers doesn't cost the game its terminal, its process group or any signal.

@@ -91,7 +91,17 @@ is_paused() {
   expect_log launches/run-1/1-paused-1/output.log
 }
 
+# Writing to a pipe, the C library would hold grep's line back.
+is_not_buffered() { expect_verdict '{ echo up; sleep 100; } | grep up' passed 'watch 0s'; }
+
+is_ready_after_zeros() {
+  expect_verdict 'head -c 5000000 /dev/zero; printf up' passed 'watch 1m'
+  [ "$(wc -c < $log)" = 5000002 ] || fail 'output was lost'
+}
+
 start prints_forever
+start is_not_buffered
+start is_ready_after_zeros
 wait_for_cases
 
 # The output ends on each side of both limits.

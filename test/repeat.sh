@@ -27,6 +27,20 @@ for folder in plain 'build=debug' "it's \$a b" "$(printf 'caf\351')"; do
   done
 done
 
+echo "It sets several variables whose names a shell can't export."
+printf '%s\n' 'run printenv save-mode 3D' 'env save-mode={a}' 'env 3D={b}' 'ready cloud' \
+  "option a 'in cloud'" 'option b on' > plan
+expect_exit 0 "$PROGRAM" plan --out names
+expect_exit 0 sh names/run-1/1/command.sh
+diff names/run-1/1/output.log out
+
+echo "It does so even if the program's path has an equals sign."
+mkdir build=debug
+ln -s "$(command -v printenv)" build=debug/printenv
+sed 's|^run |run ./build=debug/|' plan > equals.plan
+expect_exit 0 "$PROGRAM" equals.plan --out equals
+expect_exit 0 sh equals/run-1/1/command.sh
+
 echo 'A crash on the first start is repeated.'
 one_launch '[ -e settings ] || { touch settings; exit 3; }; echo up'
 expect_exit 1 "$PROGRAM" plan --out first
@@ -40,11 +54,12 @@ for folder in . "$HOME" "${1#--in=}" "${BOTH%:*}" "${BOTH#*:}" "${XDG_CACHE_HOME
   "${XDG_CONFIG_HOME%/*}" "${XDG_DATA_HOME%/*/*}" "${XDG_STATE_HOME%/*/*}"; do
   [ "$folder" -ef . ] && [ -z "$(ls -A "$folder")" ] || exit 1
 done
+[ "$HOME" = "$(pwd -P)" ] && [ "$SAVE" = "$HOME/$2" ] || exit 1
 echo $$ > save
 echo up
 END
 printf '%s\n' 'run ./game --in={folder} {a} {b}' 'env BOTH={folder}:{folder}' 'ready up' \
-  'option a 1' 'option b 1' > plan
+  'env SAVE={folder}/{a}' "option a 'in cloud'" 'option b 1' > plan
 expect_exit 0 "$PROGRAM" plan --out "it's fresh"
 launch="it's fresh/run-1/1"
 cp -R "$launch/home" before
