@@ -1,5 +1,7 @@
 #!/bin/sh
 # Like test/broken.sh, for other shapes of plan. Run it in an empty folder, with PROGRAM set.
+# The checksums are of the slow code's reports at commit c82b1fb, and expect_quick, in
+# test/helpers.sh, says when they may change.
 set -eu
 . "$(dirname "$0")/../test/helpers.sh"
 

@@ -209,6 +209,9 @@ fn checksum_of_launches(game_count: Int) -> u32 {
   sum
 }
 
+// The number is what the code gave at commit c82b1fb, before it was sped up. It may only change if
+// a ticket changes the choice of launches, since older runs would then resume differently, or if
+// the games above are drawn another way. In that case, take the new number from the unchanged code.
 test "the follow-ups stay the same from one release to the next" {
   expect checksum_of_launches(200) == 2629817057
 }

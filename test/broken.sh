@@ -1,5 +1,6 @@
 #!/bin/sh
-# If every launch fails, choosing the follow-ups still only takes seconds.
+# If every launch fails, choosing the follow-ups still only takes seconds. The checksums are of
+# the slow code's reports at commit faa444b, and expect_quick says when they may change.
 set -eu
 . "$(dirname "$0")/helpers.sh"
 

@@ -90,7 +90,10 @@ broken_plan() {
   done
 }
 
-# Runs that plan with $1 seconds of CPU time for the runner itself. $2 is the report's checksum.
+# Runs that plan with $1 seconds of CPU time for the runner itself. $2 is what `cksum` prints for
+# the report that the runner gave before its follow-ups were sped up, so it shows that the same
+# launches are still made. Only replace it if a ticket changes the report's words or the choice of
+# launches, and after comparing the two reports. A speed-up or a tidy has to keep it.
 expect_quick() {
   (ulimit -t "$1"; "$PROGRAM" plan > out 2> err) || [ $? = 1 ] || fail "stopped at: $(tail -1 err)"
   [ "$(cksum < out)" = "$2" ] || fail "the report has changed: $(tail -2 out)"
