@@ -1,4 +1,4 @@
-import ./examples { choice, failed, passed, space_of }
+import ./small_spaces { choice, failed, passed, space_of }
 
 fn blamed(trials: [Trial]) -> List<Text> {
   space = space_of([3, 3, 3])

@@ -1,4 +1,4 @@
-import ./examples { SmallSpace, every_allowed_launch, is_in, pair, space_of }
+import ./small_spaces { SmallSpace, every_allowed_launch, is_in, pair, space_of }
 
 test "every pair that can be launched is covered, by allowed launches" (small: SmallSpace) {
   space = small.build()

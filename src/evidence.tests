@@ -1,4 +1,4 @@
-import ./examples { failed, pair, passed, space_of }
+import ./small_spaces { failed, pair, passed, space_of }
 
 test "a failure clears nothing, and takes back nothing that a pass has cleared" {
   space = space_of([2, 2, 1], [pair("a1 b1")])

@@ -3,7 +3,7 @@ import exec { Script, ScriptStep }
 import tasks
 import server/scenarios { read_file, start_command, write_file }
 import ./machine { with_plan }
-import ./resume { ending, expect_refusal, healthy }
+import ./resume_command { ending, expect_refusal, healthy }
 
 with scenarios
 

@@ -1,5 +1,5 @@
 import ./cover
-import ./examples { SmallSpace, trial_of }
+import ./small_spaces { SmallSpace, trial_of }
 
 // This is next_launch with every search made, for every suspect.
 fn without_shortcuts(space: Space, trials: [Trial]) -> Launch? {

@@ -6,7 +6,7 @@ import tasks
 import unix
 import server/scenarios { main_host, read_file, run_command, start_command, write_file }
 import ./machine { launched, with_plan }
-import ./resume { all_files, ending, healthy }
+import ./resume_command { all_files, ending, healthy }
 
 with scenarios
 

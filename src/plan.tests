@@ -1,4 +1,4 @@
-import ./examples { launch, pair }
+import ./small_spaces { launch, pair }
 import ./template { Folders }
 
 const smallest = "run game \{a} \{b}\nready up\noption a 0 1\noption b 0 1\n"

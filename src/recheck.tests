@@ -1,4 +1,5 @@
-import ./examples { failed, launch, pair, passed, space_of }
+// These try how the rechecks are picked. recheck_command.tests runs the whole tool with --recheck.
+import ./small_spaces { failed, launch, pair, passed, space_of }
 
 // The culprits are a=0 b=0, last in "001", and then a=2 b=2, last in "220".
 fn two_bugs() -> List<Trial> {

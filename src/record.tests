@@ -1,4 +1,4 @@
-import ./examples { failed, passed, space_of }
+import ./small_spaces { failed, passed, space_of }
 import ./outcome { Outcome }
 
 fn example() -> Record {
@@ -18,7 +18,7 @@ fn example_with(count: Int) -> Record {
 test "a record reads back as it was written" (folder: Text, word: Text, outcomes: List<Outcome>) {
   record = Record {
     header: Header { ..example().header, plan_folder: folder, plan_words: [[word]] },
-    trials: outcomes.map(outcome => Trial { launch: examples.launch("10"), outcome }),
+    trials: outcomes.map(outcome => Trial { launch: small_spaces.launch("10"), outcome }),
   }
 
   expect parse(record.text()) == record

@@ -1,4 +1,4 @@
-import ./examples { failed, passed, space_of }
+import ./small_spaces { failed, passed, space_of }
 
 test "only the first few of a culprit's rivals are named" {
   trials = [failed("00000"), passed("01111"), passed("10000"), passed("11111")]

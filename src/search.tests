@@ -1,4 +1,6 @@
-import ./examples { SmallSpace, every_allowed_launch, is_in, launch, pair, pick_pairs, space_of }
+import ./small_spaces {
+  SmallSpace, every_allowed_launch, is_in, launch, pair, pick_pairs, space_of,
+}
 
 test "a launch is found just when there is one" (small: SmallSpace, picks: List<u8>, seed: u8) {
   space = small.build()

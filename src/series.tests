@@ -1,4 +1,4 @@
-import ./examples { launch }
+import ./small_spaces { launch }
 
 test "culprits share a launch, which the covering series then leaves out" {
   wanted: List<Launch?> = [launch("10"), none, launch("11"), launch("10")]

@@ -1,5 +1,5 @@
 import unicode
-import ./examples { SmallSpace, choice, every_allowed_launch, launch, pair, space_of }
+import ./small_spaces { SmallSpace, choice, every_allowed_launch, launch, pair, space_of }
 
 test "a pair is the same whichever way round it's given" { expect pair("b1 a0") == pair("a0 b1") }
 

@@ -5,7 +5,7 @@ import random
 import ./blame
 import ./cover
 import ./evidence
-import ./examples {
+import ./small_spaces {
   SmallSpace, choice, every_allowed_launch, is_in, pair, pick_pairs, space_of, trial_of,
 }
 import ./space { Choice }

@@ -1,4 +1,4 @@
-import ./examples { launch, space_of }
+import ./small_spaces { launch, space_of }
 
 fn filled(word: Str) -> Text {
   var space = space_of([3, 1])

@@ -1,10 +1,13 @@
-// These run the real main on a simulated machine, and recheck the runs that it has left.
+// These run the real main with --recheck, on a simulated machine. recheck.tests only tries how the
+// rechecks are picked.
 import exec { Script }
 import io
 import tasks
 import server/scenarios { main_host, read_file, run_command, start_command, write_file }
 import ./machine { launched, with_plan }
-import ./resume { all_files, change_record, ending, expect_refusal, game_plan, healthy, with_game }
+import ./resume_command {
+  all_files, change_record, ending, expect_refusal, game_plan, healthy, with_game,
+}
 
 with scenarios
 

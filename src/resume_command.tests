@@ -1,4 +1,4 @@
-// These run the real main on a simulated machine, and pick up the runs that it has left.
+// These run the real main with --resume, on a simulated machine.
 import exec { Script }
 import tasks
 import server/scenarios {

@@ -1,4 +1,5 @@
-// Small spaces for the other modules' tests, and a slow way to list all of a space's launches.
+// Helpers for the tests of pure modules: small spaces, their launches and trials, and a slow way to
+// list all of a space's launches.
 import ./evidence { Trial }
 import ./outcome { Outcome }
 import ./space { Choice, Launch, Option, Pair, Space }
