@@ -2,8 +2,7 @@
 import exec { Script, ScriptStep }
 import tasks
 import server/scenarios { read_file, start_command, write_file }
-import ./machine { with_plan }
-import ./resume_command { ending, expect_refusal, healthy }
+import ./machine { code_and_report, expect_refusal, healthy, with_plan }
 
 with scenarios
 
@@ -104,17 +103,17 @@ test "a pair that logs a fatal text is blamed, in a run that can be resumed and 
     expect process.wait_for_exit(1m) == 1 and process.stdout() == whole_report
     expect process.stderr().lines().has("launch 2 of 4: logged 'shader compile failed'")
 
-    expect ending("plan --max-launches 3") == (1, report_after_three)
-    expect ending("plan --resume launches/run-2") == (1, whole_report)
+    expect code_and_report("plan --max-launches 3") == (1, report_after_three)
+    expect code_and_report("plan --resume launches/run-2") == (1, whole_report)
 
     Exec.register("game", healthy, ["gl", "taa"])
-    expect ending("plan --recheck launches/run-1") == (0, report_after_fix)
+    expect code_and_report("plan --recheck launches/run-1") == (0, report_after_fix)
   })
 }
 
 test "a run isn't resumed with other fatal texts" {
   with_shader_bug(() => {
-    _ = ending("plan --max-launches 3")
+    _ = code_and_report("plan --max-launches 3")
     write_file("plan", each("{shader_plan}\nfatal panic", shader_plan.replace("fatal", "#")))
     expect_refusal("plan --resume launches/run-1", "it began with a different plan")
   })
@@ -165,7 +164,7 @@ test "of several texts in the log, the plan's first is named" {
     :stderr("AL"),
   ]
   with_one_launch(["fatal panic", "fatal FATAL", `fatal "out of memory"`], Script { steps }, () => {
-    expect ending("plan") == (1, failing_report("logged FATAL"))
+    expect code_and_report("plan") == (1, failing_report("logged FATAL"))
   })
 }
 
@@ -183,14 +182,14 @@ test "the match is exact, and nothing is expanded" {
       1 allowed pair: 1 cleared, 0 suspect, 0 untested.
 
       """
-    expect ending("plan") == (0, expected)
+    expect code_and_report("plan") == (0, expected)
   })
 }
 
 test "a launch that fails anyway keeps its verdict" {
   script = Script { steps: [:stdout("FATAL\nup\n"), :sleep(200ms)], code: 3 }
   with_one_launch(["fatal FATAL"], script, () => {
-    expect ending("plan") == (1, failing_report("exited with 3 after it was ready"))
+    expect code_and_report("plan") == (1, failing_report("exited with 3 after it was ready"))
   })
 }
 

@@ -5,7 +5,7 @@ import server/scenarios {
   CommandResult, HostProcess, power_loss, read_file, set_disk_fault, run_command, start_command,
   write_file,
 }
-import ./machine { launched, with_plan }
+import ./machine { launched, start_with_long_pause, with_plan }
 
 const game_plan = """
   run game \{language} \{subtitles} \{save}
@@ -418,18 +418,10 @@ test "a launch can be paused any number of times, and each attempt keeps its fil
   })
 }
 
-// Each call that may wait takes a few milliseconds here, so the pause falls inside each in turn.
 test "a long pause doesn't end the run, whichever call it falls in" {
   with_tool(() => {
     Exec.register("game", Script { steps: [:stdout("Main menu\n")] })
-    process = start_command("plan --max-launches 1")
-    delay = each(0..=80)
-    _ = tasks.sleep(1ms * delay)
-    if delay == 80 { expect process.exit_code() is not none }
-
-    process.signal(:stop)
-    _ = tasks.sleep(1h)
-    process.signal(:cont)
+    process = start_with_long_pause("plan --max-launches 1")
     expect process.wait_for_exit(1m) == 3
     expect process.stdout().contains("1 launch: 1 passed, 0 failed.")
     expect read_file("launches/run-1/report.txt") == process.stdout()

@@ -5,8 +5,7 @@ import sim
 import tasks
 import unix
 import server/scenarios { main_host, read_file, run_command, start_command, write_file }
-import ./machine { launched, with_plan }
-import ./resume_command { all_files, ending, healthy }
+import ./machine { code_and_report, files_in, healthy, launched, with_plan }
 
 with scenarios
 
@@ -43,10 +42,6 @@ fn with_two_plans(scene: fn()) {
 
 fn move(from: Path, to: Path) { main_host().run_function(() => io.rename(from, to)) }
 
-fn files_in(folder: Str) -> Map<Text, List<u8>> {
-  all_files().filter((name, _) => name.starts_with("{folder}/"))
-}
-
 test "a runner whose folder is replaced by a copy stops, and leaves the copy to be resumed" {
   with_two_plans(() => {
     process = start_command("plan")
@@ -62,7 +57,7 @@ test "a runner whose folder is replaced by a copy stops, and leaves the copy to 
     expect files_in("launches") == copied and launched().size == 1
 
     Exec.register("game", exec.Script { code: 1 })
-    (exit_code, report) = ending("plan --resume launches/run-1 --max-launches 1")
+    (exit_code, report) = code_and_report("plan --resume launches/run-1 --max-launches 1")
     expect exit_code == 1 and report.contains("\n1 launch: 0 passed, 1 failed.\n")
   })
 }

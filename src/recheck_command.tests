@@ -4,9 +4,9 @@ import exec { Script }
 import io
 import tasks
 import server/scenarios { main_host, read_file, run_command, start_command, write_file }
-import ./machine { launched, with_plan }
-import ./resume_command {
-  all_files, change_record, ending, expect_refusal, game_plan, healthy, with_game,
+import ./machine {
+  buggy_plan, change_record, code_and_report, expect_refusal, files_in, healthy, launched,
+  with_buggy_game, with_plan,
 }
 
 with scenarios
@@ -126,41 +126,38 @@ const fixed_report = """
 
   """
 
-fn files_of_first_run() -> Map<Text, List<u8>> {
-  all_files().filter((name, _) => name.contains("launches/run-1/"))
-}
-
 test "a recheck starts with the culprits' launches, and can be resumed once their run is gone" {
-  with_game(() => {
+  with_buggy_game(() => {
     _ = run_command("plan")
-    before = files_of_first_run()
+    before = files_in("launches/run-1")
+    expect before.has("launches/run-1/record")
     result = run_command("{recheck} --max-launches 1")
     expect (result.exit_code, result.stdout) == (1, report_after_one)
     expect result.stderr.starts_with("launch 1 of 8 (recheck): exited with 4")
-    expect files_of_first_run() == before
+    expect files_in("launches/run-1") == before
 
     main_host().run_function(() => io.remove_tree("launches/run-1"))
-    expect ending("plan --resume launches/run-2 --max-launches 1") == (1, report_after_two)
+    expect code_and_report("plan --resume launches/run-2 --max-launches 1") == (1, report_after_two)
     expect run_command("plan --resume launches/run-2").stderr.starts_with("launch 3 of 8: passed")
   })
 }
 
 test "a recheck goes by names in a changed plan, and skips what doesn't fit" {
-  with_game(() => {
+  with_buggy_game(() => {
     _ = run_command("plan")
     write_file("plan", fixed_plan)
     Exec.register("fixed", healthy)
-    expect ending("{recheck} --out fixed") == (0, fixed_report)
+    expect code_and_report("{recheck} --out fixed") == (0, fixed_report)
     expect_refusal("plan --recheck fixed/run-1", "fixed/run-1: it has no culprit to recheck")
   })
 }
 
 test "a pair that passed before isn't cleared, and 'No launch passed' waits for another launch" {
-  with_game(() => {
+  with_buggy_game(() => {
     _ = run_command("plan")
-    write_file("plan", game_plan.replace("ready up", "ready never"))
+    write_file("plan", buggy_plan.replace("ready up", "ready never"))
     limit = each(2, 3, 100)
-    (exit_code, report) = ending("{recheck} --max-launches {limit}")
+    (exit_code, report) = code_and_report("{recheck} --max-launches {limit}")
     expect exit_code == 1 and report.contains("16 allowed pairs: 0 cleared")
     expect report.contains("ready message.\n\nRechecked:\n") == (limit > 2)
     expect report.contains("cloud       failed in launch 1\n")
@@ -168,14 +165,15 @@ test "a pair that passed before isn't cleared, and 'No launch passed' waits for 
 }
 
 test "a run with no report can be rechecked, and so can a recheck" {
-  with_game(() => {
+  with_buggy_game(() => {
     process = start_command("plan")
     while launched().size < 4 and process.exit_code() is none { _ = tasks.sleep(10ms) }
     process.signal(:kill)
     expect process.wait_for_exit(1m) == 137 and read_file("launches/run-1/report.txt") is none
 
-    expect ending(recheck).1.contains("\nRechecked:\n  subtitles=large  failed in launch 1\n\n")
-    again = ending("plan --recheck launches/run-2").1
+    expect code_and_report(recheck).1
+      .contains("\nRechecked:\n  subtitles=large  failed in launch 1\n\n")
+    again = code_and_report("plan --recheck launches/run-2").1
     expect again.count(" failed in launch ") == 2
     expect again.contains("\n  language=de save=cloud       failed in launch ")
     expect again.contains("\n  language=ja subtitles=large  failed in launch ")
@@ -183,17 +181,17 @@ test "a run with no report can be rechecked, and so can a recheck" {
 }
 
 test "a half-written result isn't rechecked, and is left there" {
-  with_game(() => {
+  with_buggy_game(() => {
     _ = run_command("plan --max-launches 5")
     change_record(text => text[..text.size - 20])
-    before = files_of_first_run()
-    expect ending("{recheck} --max-launches 1").1.count(" in launch 1\n") == 1
-    expect files_of_first_run() == before
+    before = files_in("launches/run-1")
+    expect code_and_report("{recheck} --max-launches 1").1.count(" in launch 1\n") == 1
+    expect files_in("launches/run-1") == before
   })
 }
 
 test "a run that's missing, in use, damaged or without a culprit isn't rechecked" {
-  with_game(() => {
+  with_buggy_game(() => {
     expect_refusal(recheck, "launches/run-1: no such file or folder")
     _ = run_command("plan --max-launches 1")
     expect_refusal(recheck, "run-1: it has no culprit to recheck")
@@ -211,7 +209,7 @@ test "a run that's missing, in use, damaged or without a culprit isn't rechecked
 }
 
 test "--recheck can't be given with --resume or --dry-run, or put its run inside the old one" {
-  with_game(() => {
+  with_buggy_game(() => {
     _ = run_command("plan")
     expect_refusal("{recheck} --resume launches/run-1", "--resume can't be given with --recheck")
     expect_refusal("{recheck} --dry-run", "--recheck can't be given with --dry-run")
@@ -220,10 +218,12 @@ test "--recheck can't be given with --resume or --dry-run, or put its run inside
 }
 
 test "several runners can recheck a run together" {
-  with_game(() => {
+  with_buggy_game(() => {
     _ = run_command("plan")
-    results =
-      simulate(only: [], () => tasks.map_index(3, _ => ending("{recheck} --max-launches 2")))
+    results = simulate(
+      only: [],
+      () => tasks.map_index(3, _ => code_and_report("{recheck} --max-launches 2")),
+    )
     expect results.all(result => result == (1, report_after_two))
     for number in 2..=4 {
       expect read_file("launches/run-{number}/report.txt") == report_after_two
@@ -293,8 +293,8 @@ test "a value whose one failure the real pair explains is neither blamed nor rec
   with_plan(tied_plan, () => {
     Exec.register("game", healthy)
     Exec.register("game", Script { code: 1 }, ["vulkan", "ultra"])
-    expect ending("plan") == (1, tied_report)
-    expect ending("{recheck} --max-launches 1").1
+    expect code_and_report("plan") == (1, tied_report)
+    expect code_and_report("{recheck} --max-launches 1").1
       .contains("\nRechecked:\n  renderer=vulkan shadows=ultra  failed in launch 1\n\n")
   })
 }

@@ -1,48 +1,14 @@
 // These run the real main with --resume, on a simulated machine.
 import exec { Script }
 import tasks
-import server/scenarios {
-  CommandResult, kill, main_host, power_loss, read_file, remove_file, run_command, start_command,
-  write_file,
+import server/scenarios { read_file, remove_file, run_command, start_command, write_file }
+import ./machine {
+  all_files, buggy_plan, change_record, code_and_report, expect_refusal, files_in, launched,
+  start_with_long_pause, with_buggy_game,
 }
-import ./machine { launched, with_plan }
 import ./record
 
-pub const game_plan = """
-  option language en de ja
-  option subtitles off large
-  option save local cloud
-  run game \{language} \{subtitles} \{save}
-  ready up
-  """
-
-pub const healthy = Script { steps: [:stdout("up\n"), :sleep(1h)] }
-
 with scenarios
-
-// The game has two bugs, which an unbroken run finds in 11 launches.
-pub fn with_game(scene: fn()) {
-  with_plan(game_plan, () => {
-    Exec.register("game", healthy)
-    Exec.register("game", Script { code: 3 }, ["ja", "large"])
-    Exec.register("game", Script { code: 4 }, ["de", "cloud"])
-    scene()
-  })
-}
-
-pub fn all_files() -> Map<Text, List<u8>> { main_host().edit_disk(disk => copy disk.files) }
-
-pub fn expect_refusal(arguments: Str, reason: Str) {
-  (files, launch_count) = (all_files(), launched().size)
-  result = run_command(arguments)
-  expect (result.exit_code, result.stdout) == (2, "") and result.stderr.contains(reason)
-  expect all_files() == files and launched().size == launch_count
-}
-
-pub fn ending(arguments: Str) -> (Int, Text) {
-  result = run_command(arguments)
-  (result.exit_code, result.stdout)
-}
 
 const resume = "plan --resume launches/run-1"
 
@@ -175,16 +141,16 @@ const whole_report = """
   """
 
 test "a run is carried on in its folder, and the limit only counts new launches" {
-  with_game(() => {
-    expect ending("plan --max-launches 3") == (1, report_after_three)
-    expect ending("{resume} --max-launches 2") == (1, report_after_five)
+  with_buggy_game(() => {
+    expect code_and_report("plan --max-launches 3") == (1, report_after_three)
+    expect code_and_report("{resume} --max-launches 2") == (1, report_after_five)
     expect read_file("launches/run-1/report.txt") == report_after_five
 
     write_file(
       "tidy",
-      "# The nightly smoke test.\n\n{game_plan.replace("up", `  "up"  # The menu.`)}",
+      "# The nightly smoke test.\n\n{buggy_plan.replace("up", `  "up"  # The menu.`)}",
     )
-    expect ending("tidy --resume launches/run-1") == (1, whole_report)
+    expect code_and_report("tidy --resume launches/run-1") == (1, whole_report)
     expect read_file("launches/run-1/report.txt") == whole_report
     expect launched().size == 11 and not all_files().keys().any(name => name.contains("run-2"))
   })
@@ -207,28 +173,28 @@ const older_record = [
 ].join("")
 
 test "a run from before there were fatal texts can be rechecked and resumed" {
-  with_game(() => {
+  with_buggy_game(() => {
     write_file("launches/run-1/record", older_record)
     expect run_command("plan --recheck launches/run-1").stdout
       .contains("Rechecked:\n  subtitles=large  failed in launch 1\n")
-    expect ending(resume) == (1, whole_report)
+    expect code_and_report(resume) == (1, whole_report)
     expect (read_file("launches/run-1/record") else "").starts_with(older_record)
   })
 }
 
 test "a finished run launches nothing, and gives its report and exit code again" {
-  with_game(() => {
-    write_file("plan", each(game_plan, game_plan.replace("en de ja", "en")))
-    first = ending("plan")
+  with_buggy_game(() => {
+    write_file("plan", each(buggy_plan, buggy_plan.replace("en de ja", "en")))
+    first = code_and_report("plan")
     launch_count = launched().size
     remove_file("launches/run-1/report.txt")
-    expect ending(resume + each("", " --max-launches 1")) == first
+    expect code_and_report(resume + each("", " --max-launches 1")) == first
     expect read_file("launches/run-1/report.txt") == first.1 and launched().size == launch_count
   })
 }
 
 test "a launch that's paused and cut off again and again keeps each attempt's files" {
-  with_game(() => {
+  with_buggy_game(() => {
     for round in 1..=3 {
       Exec.register_once("game", Script { steps: [:stdout("paused {round}"), :sleep(1h)] })
       Exec.register_once("game", Script { steps: [:stdout("stopped {round}"), :sleep(1h)] })
@@ -240,7 +206,7 @@ test "a launch that's paused and cut off again and again keeps each attempt's fi
       expect process.wait_for_exit(1m) is not none
     }
 
-    expect ending(resume) == (1, whole_report)
+    expect code_and_report(resume) == (1, whole_report)
     expect read_file("launches/run-1/1/output.log") == "up\n"
     for round in 1..=3 {
       expect read_file("launches/run-1/1-paused-{round}/output.log") == "paused {round}"
@@ -249,46 +215,39 @@ test "a launch that's paused and cut off again and again keeps each attempt's fi
   })
 }
 
-pub fn change_record(change: fn(Str) -> Text) {
-  write_file(
-    "launches/run-1/record",
-    change(read_file("launches/run-1/record") else panic("it ran")),
-  )
-}
-
 test "a launch whose result is half written is made again" {
-  with_game(() => {
+  with_buggy_game(() => {
     _ = run_command("plan --max-launches 3")
     change_record(text => text[..text.size - 20])
-    expect ending("{resume} --max-launches 1") == (1, report_after_three)
+    expect code_and_report("{resume} --max-launches 1") == (1, report_after_three)
     expect read_file("launches/run-1/3-stopped-1/output.log") == "up\n"
-    expect ending(resume) == (1, whole_report) and launched().size == 12
+    expect code_and_report(resume) == (1, whole_report) and launched().size == 12
   })
 }
 
 test "a plan with other words, or in another folder, is refused" {
-  with_game(() => {
+  with_buggy_game(() => {
     _ = run_command("plan --max-launches 3")
     change_record(text => text[..text.size - 20])  // Even this is left as it is.
-    lines = game_plan.lines()
+    lines = buggy_plan.lines()
     for changed in [
-      "{game_plan}\ntimeout 5s",
-      "{game_plan}\ntimeout 30s",
-      game_plan.replace("ready up", "ready 'up '"),
-      game_plan.replace("off large", "'off large'"),
+      "{buggy_plan}\ntimeout 5s",
+      "{buggy_plan}\ntimeout 30s",
+      buggy_plan.replace("ready up", "ready 'up '"),
+      buggy_plan.replace("off large", "'off large'"),
       "{lines[4]}\n{lines[..4].join("\n")}",
     ] {
       write_file("changed", changed)
       expect_refusal("changed --resume launches/run-1", "run-1: it began with a different plan")
     }
 
-    write_file("copy/plan", game_plan)
+    write_file("copy/plan", buggy_plan)
     expect_refusal("copy/{resume}", "run-1: it began with a plan in another folder")
   })
 }
 
 test "a run that's missing, has no record or has a damaged one is refused" {
-  with_game(() => {
+  with_buggy_game(() => {
     expect_refusal(resume, "launches/run-1: no such file or folder")
     _ = run_command("plan --max-launches 3")
     whole = read_file("launches/run-1/record") else panic("it ran")
@@ -307,7 +266,7 @@ test "a run that's missing, has no record or has a damaged one is refused" {
 }
 
 test "a record whose launches the plan wouldn't have made is refused" {
-  with_game(() => {
+  with_buggy_game(() => {
     _ = run_command("plan")
     change_record(text => {
       var saved = record.parse(text) else panic("it's whole")
@@ -325,7 +284,7 @@ test "a record whose launches the plan wouldn't have made is refused" {
 }
 
 test "--resume can't be given with --out or --dry-run" {
-  with_game(() => {
+  with_buggy_game(() => {
     _ = run_command("plan --max-launches 3")
     expect_refusal("{resume} --out other", "--resume can't be given with --out")
     expect_refusal("{resume} --dry-run", "--resume can't be given with --dry-run")
@@ -333,7 +292,7 @@ test "--resume can't be given with --out or --dry-run" {
 }
 
 test "a run is refused while another runner has it, even a paused one" {
-  with_game(() => {
+  with_buggy_game(() => {
     is_resumed = each(false, true)
     if is_resumed { _ = run_command("plan --max-launches 2") }
     process = start_command(if is_resumed { resume } else { "plan" })
@@ -346,16 +305,14 @@ test "a run is refused while another runner has it, even a paused one" {
 }
 
 test "of runners that resume a run together, one carries it on" {
-  with_game(() => {
+  with_buggy_game(() => {
     _ = run_command("plan --max-launches 3")
-    results = simulate(only: [], () => tasks.map_index(3, _ => ending(resume)))
+    results = simulate(only: [], () => tasks.map_index(3, _ => code_and_report(resume)))
     expect results.sorted() == [(1, whole_report), (2, ""), (2, "")] and launched().size == 11
   })
 }
 
-fn has_run() -> Bool {
-  all_files().keys().any(name => name.contains("launches/run-1/"))
-}
+fn has_run() -> Bool { not files_in("launches/run-1").is_empty() }
 
 fn verdicts_in(text: Str) -> List<Text> {
   saved = record.parse(text) else panic("no fault damages a record")
@@ -368,7 +325,7 @@ fn is_games_fault(text: Str) -> Bool {
 
 // The faults include a kill, a power cut and a failing disk at each file operation.
 test "whatever stops a run or its resumption, it can be carried on to the same end" {
-  with_game(() => {
+  with_buggy_game(() => {
     is_resumed = each(false, true)
     if is_resumed {
       _ = run_command("plan --max-launches 2")
@@ -378,7 +335,7 @@ test "whatever stops a run or its resumption, it can be carried on to the same e
     first =
       simulate(() => run_command("{if is_resumed { resume } else { "plan" }} --max-launches 2"))
     recorded = read_file("launches/run-1/record").map(text => verdicts_in(text)) else []
-    (exit_code, report) = ending(if has_run() { resume } else { "plan" })
+    (exit_code, report) = code_and_report(if has_run() { resume } else { "plan" })
 
     // Three faults are the game's own. Each is a failure like any other, which the run has to keep
     // once it's recorded.
@@ -395,20 +352,11 @@ test "whatever stops a run or its resumption, it can be carried on to the same e
   })
 }
 
-// Each call that may wait takes a few milliseconds here, so the pause falls inside each in turn.
 test "a long pause doesn't end a resumed run, whichever call it falls in" {
-  with_game(() => {
+  with_buggy_game(() => {
     _ = run_command("plan --max-launches 2")
     change_record(text => text[..text.size - 20])
-    process = start_command("{resume} --max-launches 1")
-    delay = each(0..=80)
-    _ = tasks.sleep(1ms * delay)
-    if delay == 80 { expect process.exit_code() is not none }
-
-    process.signal(:stop)
-    _ = tasks.sleep(1h)
-    process.signal(:cont)
-    expect process.wait_for_exit(1m) == 1
-    expect ending(resume) == (1, whole_report)
+    expect start_with_long_pause("{resume} --max-launches 1").wait_for_exit(1m) == 1
+    expect code_and_report(resume) == (1, whole_report)
   })
 }
