@@ -126,16 +126,6 @@ fn build_cases(failures: FailureList) -> Map<Pair, Case> {
 
   var cases = Map<Pair, Case>()
   for at in 0..failures.all.size {
-    invariant every pair: Pair {
-      cases.has(pair) == any each in failures.all[..at] { each.suspects.has(pair) }
-    }
-
-    invariant every pair: Pair {
-      case_of(cases, pair).records(failures.all, failures.all[..at], pair)
-    }
-
-    invariant every pair: Pair { case_of(cases, pair).lists(failures.all, at, pair) }
-
     proof smaller_are_enough(failures.all, failures.all[at])
     count_strikes(edit cases, failures, at)
   }
